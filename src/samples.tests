@@ -1,0 +1,56 @@
+// Sites for the tests, and a model of the sky that shares no code with the program.
+import ./axes { Axes }
+import ./horizon { Mask }
+import ./site { Site }
+
+// 10 degrees all round, with a tree in the north-west and a roof in the south-east.
+fn garden_mask() -> Mask {
+  List.filled_by(360, azimuth => match azimuth {
+    120..=149 => 30.0
+    305..=324 => 55.0
+    else => 10.0
+  })
+}
+
+pub type Place = open_field | garden | southern_garden | tropics | twisted_cables | short_cables
+
+pub fn Place.site(self) -> Site {
+  field = Site { latitude: 50.0, longitude: 0.0, wrap_limit_arcsec: 648_000, horizon: [0.0] }
+  garden = Site { ..field, horizon: garden_mask() }
+  match self {
+    :open_field => field
+    :garden => garden
+    :southern_garden => Site { ..garden, latitude: -33.9, longitude: 151.2 }
+    :tropics => Site { ..garden, latitude: 12.0, longitude: -70.0 }
+
+    // The cables end 50 degrees after park, and allow 350 before it.
+    :twisted_cables => Site { ..garden, wrap_limit_arcsec: 720_000, wrap_at_park_arcsec: 540_000 }
+    :short_cables => Site { ..garden, wrap_limit_arcsec: 216_000 }
+  }
+}
+
+// The textbook formulas. All four angles are degrees.
+pub fn altitude_and_azimuth(site: Site, hour_angle: F64, declination: F64) -> (F64, F64) {
+  (h, d, l) = (hour_angle.to_radians(), declination.to_radians(), site.latitude.to_radians())
+  up = l.sin() * d.sin() + l.cos() * d.cos() * h.cos()
+  north = l.cos() * d.sin() - l.sin() * d.cos() * h.cos()
+  east = -d.cos() * h.sin()
+  (up.atan2(north.hypot(east)).to_degrees(), (east.atan2(north).to_degrees() + 360.0) % 360.0)
+}
+
+// The hour angle and declination that a position points at, in degrees.
+pub fn place_in_sky(site: Site, position: Axes) -> (F64, F64) {
+  from_park = F64(position.wrap - site.wrap_at_park_arcsec) / 3600.0
+  declination = 90.0 - F64(position.swing.abs()) / 3600.0
+  (
+    if position.swing >= 0 { from_park + 90.0 } else { from_park - 90.0 },
+    if site.latitude < 0.0 { -declination } else { declination },
+  )
+}
+
+pub fn is_within_limits(site: Site, position: Axes) -> Bool {
+  (hour_angle, declination) = place_in_sky(site, position)
+  (altitude, azimuth) = altitude_and_azimuth(site, hour_angle, declination)
+  sector = (azimuth * F64(site.horizon.size) / 360.0).to_int() else panic("an azimuth is finite")
+  position.wrap.abs() <= site.wrap_limit_arcsec and altitude >= site.horizon[sector]
+}
