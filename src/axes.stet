@@ -15,6 +15,13 @@ pub fn Axes.side(self) -> Side? {
   if @swing > 0 { :east } else if @swing < 0 { :west } else { none }
 }
 
+pub fn Axes.at_pole(self) -> Axes { Axes { ..self, swing: 0 } }
+
+// How far the axis that has further to go has to turn.
+pub fn Axes.distance_to(self, goal: Axes) -> Size {
+  max((goal.wrap - @wrap).abs(), (goal.swing - @swing).abs())
+}
+
 // A move of one axis, or of both by the same amount. The axes turn at the same rate, so a leg
 // passes through the same whole positions in either direction, and from wherever it's joined.
 pub data Leg { from: Axes, to: Axes }
@@ -22,9 +29,7 @@ pub data Leg { from: Axes, to: Axes }
     or from.swing == to.swing
     or (to.wrap - from.wrap).abs() == (to.swing - from.swing).abs()
 
-pub fn Leg.length(self) -> Size {
-  max((@to.wrap - @from.wrap).abs(), (@to.swing - @from.swing).abs())
-}
+pub fn Leg.length(self) -> Size { @from.distance_to(@to) }
 
 pub fn Leg.has(self, point: Axes) -> Bool {
   min(@from.wrap, @to.wrap) <= point.wrap <= max(@from.wrap, @to.wrap)

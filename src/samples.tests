@@ -1,5 +1,5 @@
 // Sites for the tests, and a model of the sky that shares no code with the program.
-import ./axes { Axes }
+import ./axes { Axes, Path }
 import ./horizon { Mask }
 import ./site { Site }
 
@@ -53,4 +53,11 @@ pub fn is_within_limits(site: Site, position: Axes) -> Bool {
   (altitude, azimuth) = altitude_and_azimuth(site, hour_angle, declination)
   sector = (azimuth * F64(site.horizon.size) / 360.0).to_int() else panic("an azimuth is finite")
   position.wrap.abs() <= site.wrap_limit_arcsec and altitude >= site.horizon[sector]
+}
+
+// Looks every 997", which doesn't line up with the program's own samples.
+pub fn stays_within_limits(site: Site, path: Path) -> Bool {
+  every step in 0..=path.length().ceil_div(997) {
+    is_within_limits(site, path.position_after(step * 997))
+  }
 }

@@ -37,9 +37,14 @@ pub fn Site.check_park(self) {
 // Counterweight down, pointing at the pole.
 pub fn Site.park(self) -> Axes { Axes { wrap: @wrap_at_park_arcsec, swing: 0 } }
 
+fn arcseconds(degrees: Longitude) -> Int {
+  (degrees * F64(degree)).round().to_int() else panic("the angle is at most half a turn")
+}
+
+pub fn Site.pole_altitude(self) -> Int { arcseconds(@latitude.abs()) }
+
 pub fn Site.hour_angle(self, target: sky.Coordinates, time: Moment) -> SignedAngle {
-  longitude = (@longitude * F64(degree)).round().to_int() else panic("a longitude is in range")
-  target.hour_angle(longitude, time)
+  target.hour_angle(arcseconds(@longitude), time)
 }
 
 // The position that points at this place from the side of the pier that the sign rule gives. Its
@@ -52,7 +57,7 @@ pub fn Site.axes_for(self, hour_angle: SignedAngle, declination: Declination) ->
   }
 }
 
-fn radians(arcseconds: Int) -> F64 { (F64(sky.signed(arcseconds)) / F64(degree)).to_radians() }
+fn radians(angle: Int) -> F64 { (F64(sky.signed(angle)) / F64(degree)).to_radians() }
 
 fn Site.pointing(self, wrap: Int, swing: Int) -> Direction {
   // x is east, y is level and toward the visible pole, and z is up. The mount starts upright. It's

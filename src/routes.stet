@@ -1,0 +1,124 @@
+// Checks paths against the site's limits, and finds ones that pass.
+import ./axes { Axes, Leg, Path }
+import ./site { Site, patch_of, patch_size }
+import ./sky { quarter_turn }
+
+// Every position on the path, to the arcsecond, is within the wrap limit and in a clear patch.
+pub spec fn is_safe(site: Site, path: Path) -> Bool {
+  every point: Axes {
+    if path.has(point) { site.allows(point) }
+  }
+}
+
+// How far an axis can turn from `angle` toward `goal` before it may be in another patch.
+fn distance_to_next_patch(angle: Int, goal: Int) -> Size {
+  offset = angle.floor_mod(patch_size)
+  if goal > angle { patch_size - offset } else if goal < angle { offset + 1 } else { patch_size }
+}
+
+// How far along the leg the first position that the mask rules out is, if there is one.
+pub fn first_masked(site: Site, leg: Leg) -> Size? {
+  claim every point: Axes {
+    if leg.has(point) and leg.from.distance_to(point) < (result else leg.length() + 1) {
+      site.is_clear(patch_of(point))
+    }
+  }
+
+  claim if result is some(distance) {
+    distance <= leg.length() and not site.is_clear(patch_of(leg.from.toward(leg.to, distance)))
+  }
+
+  var distance: Size = 0
+  while distance <= leg.length() {
+    invariant every point: Axes {
+      if leg.has(point) and leg.from.distance_to(point) < distance {
+        site.is_clear(patch_of(point))
+      }
+    }
+
+    here = leg.from.toward(leg.to, distance)
+    if not site.is_clear(patch_of(here)) { return distance }
+    step = min(
+      distance_to_next_patch(here.wrap, leg.to.wrap),
+      distance_to_next_patch(here.swing, leg.to.swing),
+    )
+    prove every point: Axes {
+      if leg.has(point) and distance <= leg.from.distance_to(point) < distance + step {
+        patch_of(point) == patch_of(here)
+      }
+    }
+
+    distance += step
+  }
+
+  none
+}
+
+fn is_leg_safe(site: Site, leg: Leg) -> Bool {
+  claim result == every point: Axes {
+    if leg.has(point) { site.allows(point) }
+  }
+
+  prove leg.has(leg.from) and leg.has(leg.to)
+  site.allows_wrap(leg.from.wrap)
+    and site.allows_wrap(leg.to.wrap)
+    and first_masked(site, leg) is none
+}
+
+pub fn passes_check(site: Site, path: Path) -> Bool {
+  claim result == is_safe(site, path)
+
+  path.legs.all(leg => is_leg_safe(site, leg))
+}
+
+// The position that points straight up, from the same side of the pier and the same winding.
+fn zenith_near(site: Site, position: Axes) -> Axes {
+  counterweight_down = position.wrap - sky.signed(position.wrap - site.park().wrap)
+  from_pole = quarter_turn - site.pole_altitude()
+  if position.side() == :west {
+    Axes { wrap: counterweight_down + quarter_turn, swing: -from_pole }
+  } else {
+    Axes { wrap: counterweight_down - quarter_turn, swing: from_pole }
+  }
+}
+
+// Going by the pole avoids the dip that a direct path can take, since the polar axis turns there
+// without moving the view. Going by the zenith climbs over a tree or a roof.
+fn candidates(site: Site, from: Axes, to: Axes) -> List<List<Axes>> {
+  (up, down) = (zenith_near(site, from), zenith_near(site, to))
+  [
+    [],
+    [from.at_pole(), to.at_pole()],
+    [up],
+    [up, up.at_pole(), to.at_pole()],
+    [from.at_pole(), down.at_pole(), down],
+    [up, up.at_pole(), down.at_pole(), down],
+  ]
+}
+
+// The shortest of a few usual routes that's safe. It may miss a way through an intricate mask.
+pub fn find(site: Site, from: Axes, to: Axes) -> Path? {
+  claim if result is some(path) {
+    path.start() == from and path.end() == to and is_safe(site, path)
+  }
+
+  paths = candidates(site, from, to).map(waypoints => Path.through(from, waypoints + [to]))
+  paths.sorted_by(path => path.length()).first_where(path => passes_check(site, path))
+}
+
+// A way to park from `here`. `trail` is the way that the mount came from park, and is retraced if
+// no usual route is clear.
+pub fn way_to_park(site: Site, trail: Path, here: Axes) -> Path? {
+  claim if result is some(path) {
+    path.start() == here and path.end() == site.park() and is_safe(site, path)
+  }
+
+  // A mount that has kept to safe paths is never stranded.
+  claim if trail.start() == site.park() and is_safe(site, trail) and trail.has(here) {
+    result is not none
+  }
+
+  if find(site, here, site.park()) is some(path) { return path }
+  back = try trail.back_from(here)
+  if back.end() == site.park() and passes_check(site, back) { back } else { none }
+}
