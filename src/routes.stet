@@ -1,7 +1,6 @@
 // Checks paths against the site's limits, and finds ones that pass.
 import ./axes { Axes, Leg, Path }
 import ./site { Site, patch_of, patch_size }
-import ./sky { quarter_turn }
 
 // Every position on the path, to the arcsecond, is within the wrap limit and in a clear patch.
 pub spec fn is_safe(site: Site, path: Path) -> Bool {
@@ -71,28 +70,20 @@ pub fn passes_check(site: Site, path: Path) -> Bool {
   path.legs.all(leg => is_leg_safe(site, leg))
 }
 
-// The position that points straight up, from the same side of the pier and the same winding.
-fn zenith_near(site: Site, position: Axes) -> Axes {
-  counterweight_down = position.wrap - sky.signed(position.wrap - site.park().wrap)
-  from_pole = quarter_turn - site.pole_altitude()
-  if position.side() == :west {
-    Axes { wrap: counterweight_down + quarter_turn, swing: -from_pole }
-  } else {
-    Axes { wrap: counterweight_down - quarter_turn, swing: from_pole }
-  }
-}
-
 // Going by the pole avoids the dip that a direct path can take, since the polar axis turns there
-// without moving the view. Going by the zenith climbs over a tree or a roof.
+// without moving the view. And all the sky above a clear point is clear, so a climb to the zenith
+// gets over a tree or a roof.
 fn candidates(site: Site, from: Axes, to: Axes) -> List<List<Axes>> {
-  (up, down) = (zenith_near(site, from), zenith_near(site, to))
+  up = site.climb_from(from)
+  down = site.climb_from(to).reversed()
+  (top_of_climb, top_of_descent) = (up.last() else from, down.first() else to)
   [
     [],
     [from.at_pole(), to.at_pole()],
-    [up],
-    [up, up.at_pole(), to.at_pole()],
-    [from.at_pole(), down.at_pole(), down],
-    [up, up.at_pole(), down.at_pole(), down],
+    up + down,
+    up + [top_of_climb.at_pole(), to.at_pole()],
+    [from.at_pole(), top_of_descent.at_pole()] + down,
+    up + [top_of_climb.at_pole(), top_of_descent.at_pole()] + down,
   ]
 }
 

@@ -1,6 +1,6 @@
 // The observatory: where its mount points for each position of the axes, and where it may point.
 import json { Json }
-import vectors { vec3 }
+import vectors { Vec3, vec3 }
 import extra/space { Quat }
 import ./axes { Axes, Swing, Wrap }
 import ./horizon { Direction, Mask }
@@ -37,11 +37,9 @@ pub fn Site.check_park(self) {
 // Counterweight down, pointing at the pole.
 pub fn Site.park(self) -> Axes { Axes { wrap: @wrap_at_park_arcsec, swing: 0 } }
 
-fn arcseconds(degrees: Longitude) -> Int {
+fn arcseconds(degrees: F64) -> Int {
   (degrees * F64(degree)).round().to_int() else panic("the angle is at most half a turn")
 }
-
-pub fn Site.pole_altitude(self) -> Int { arcseconds(@latitude.abs()) }
 
 pub fn Site.hour_angle(self, target: sky.Coordinates, time: Moment) -> SignedAngle {
   target.hour_angle(arcseconds(@longitude), time)
@@ -59,12 +57,23 @@ pub fn Site.axes_for(self, hour_angle: SignedAngle, declination: Declination) ->
 
 fn radians(angle: Int) -> F64 { (F64(sky.signed(angle)) / F64(degree)).to_radians() }
 
+// The mount's own frame has x east and z along the polar axis.
+const z_axis = vec3(0.0, 0.0, 1.0)
+
+// Where the telescope points in the mount's frame. It's turned about the polar axis, which carries
+// the declination axis round, and then swung about that.
+fn Site.tube(self, wrap: Int, swing: Int) -> Vec3<F64> {
+  turn = -radians(wrap - @wrap_at_park_arcsec)
+  Quat.from_euler(:zyx, turn, -radians(swing), 0.0).rotate(z_axis)
+}
+
+// From the mount's frame to one in which z is up, and y is level and toward the visible pole.
+fn Site.tilt(self) -> Quat<F64> {
+  Quat.from_rotation_vector(vec3((@latitude.abs() - 90.0).to_radians(), 0.0, 0.0))
+}
+
 fn Site.pointing(self, wrap: Int, swing: Int) -> Direction {
-  // x is east, y is level and toward the visible pole, and z is up. The mount starts upright. It's
-  // tilted to the pole, turned about its polar axis, and then swung about its declination axis.
-  tilt = (@latitude.abs() - 90.0).to_radians()
-  rotation = Quat.from_euler(:xzy, tilt, -radians(wrap - @wrap_at_park_arcsec), -radians(swing))
-  tube = rotation.rotate(vec3(0.0, 0.0, 1.0))
+  tube = @tilt().rotate(@tube(wrap, swing))
   north = if @latitude < 0.0 { -tube.y } else { tube.y }
   Direction {
     altitude: tube.z.atan2(tube.xy().length()).to_degrees(),
@@ -74,6 +83,23 @@ fn Site.pointing(self, wrap: Int, swing: Int) -> Direction {
 
 pub fn Site.direction(self, position: Axes) -> Direction {
   @pointing(position.wrap, position.swing)
+}
+
+// Positions about a degree apart that lift the telescope straight up to the zenith, without
+// changing its azimuth or its side of the pier.
+pub fn Site.climb_from(self, position: Axes) -> List<Axes> {
+  tube = @tube(position.wrap, position.swing)
+  zenith = @tilt().inverse().rotate(z_axis)
+  steps = arcseconds(space.angle_between(tube, zenith).to_degrees()).ceil_div(degree)
+  List.filled_by(steps, step => {
+    higher = tube.mix(zenith, F64(step + 1) / F64(steps))
+    turned = arcseconds(space.signed_angle_between(tube.xy(), higher.xy()).to_degrees())
+    from_pole = arcseconds(space.angle_between(higher, z_axis).to_degrees())
+    Axes {
+      wrap: position.wrap - turned,
+      swing: if position.swing < 0 { -from_pole } else { from_pole },
+    }
+  })
 }
 
 // The mask is sampled on a fixed grid, at the middle of each patch that a path enters. So any part

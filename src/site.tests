@@ -44,6 +44,18 @@ test "a position a fifth of a degree above the mask is allowed" {
   expect not site.allows(Axes { wrap: -quarter_turn, swing: 130 * degree })
 }
 
+test "a climb keeps its azimuth and its side, and ends at the zenith" {
+  site = each(Place.all).site()
+  start = Axes { wrap: site.park().wrap + each(-30, 45) * degree, swing: each(-70, 20) * degree }
+  climb = site.climb_from(start)
+  for position in climb[..climb.size - 1] {
+    expect (site.direction(position).azimuth - site.direction(start).azimuth).abs() < 0.05
+    expect position.side() == start.side()
+  }
+
+  expect site.direction(climb[climb.size - 1]).altitude > 89.999
+}
+
 test "the park position has to be within both limits" {
   site = Place.garden.site()
   expect site.check_park() succeeds
