@@ -2,6 +2,7 @@
 import ./axes { Axes, Path }
 import ./horizon { Mask }
 import ./site { Site }
+import ./sky { Coordinates }
 
 // 10 degrees all round, with a tree in the north-west and a roof in the south-east.
 fn garden_mask() -> Mask {
@@ -60,4 +61,27 @@ pub fn stays_within_limits(site: Site, path: Path) -> Bool {
   every step in 0..=path.length().ceil_div(997) {
     is_within_limits(site, path.position_after(step * 997))
   }
+}
+
+// The target that has this hour angle at this time. Both angles are degrees.
+pub fn target_at(site: Site, time: Moment, hour_angle: F64, declination: F64) -> Coordinates {
+  on_meridian = site.hour_angle(Coordinates { right_ascension: 0, declination: 0 }, time)
+  Coordinates {
+    right_ascension: (on_meridian - arcseconds(hour_angle)).floor_mod(1_296_000),
+    declination: arcseconds(declination),
+  }
+}
+
+fn arcseconds(degrees: F64) -> Int {
+  (degrees * 3600.0).round().to_int() else panic("it's finite")
+}
+
+// How many arcseconds the telescope is from the target, by the usual formula for sidereal time.
+pub fn pointing_error(site: Site, position: Axes, target: Coordinates, time: Moment) -> F64 {
+  days = F64(time.ms()) / 86_400_000.0 - 10_957.5
+  sidereal = 280.46061837 + 360.98564736629 * days + site.longitude
+  (hour_angle, declination) = place_in_sky(site, position)
+  behind = (sidereal - F64(target.right_ascension) / 3600.0 - hour_angle).to_radians()
+  across = 2.0 * (behind / 2.0).sin() * declination.to_radians().cos()
+  (across.to_degrees() * 3600.0).hypot(declination * 3600.0 - F64(target.declination))
 }

@@ -1,0 +1,194 @@
+// Plans how to reach a target and how far it can be followed.
+import ./axes { Axes, Leg, Wrap }
+import ./course { Course, Track, slew_time }
+import ./routes
+import ./site { Site, patch_of }
+import ./sky { Coordinates, Side, SignedAngle, half_turn, quarter_turn, turn }
+
+// The time that's allowed for a plan to reach the mount.
+const lead_time = 2s
+
+// About 10 s of tracking. A shorter track could be over before the mount is seen on it.
+const shortest_track = 150
+
+// What ends a track. At the meridian, above the pole or below it, a flip falls due.
+pub type Limit = meridian | horizon | cables
+
+pub data Plan {
+  course: Course,
+  side: Side,
+  flips_now: Bool,
+  starts: Moment,
+  ends: Moment,
+  limit: Limit,
+}
+
+pub table Refusal | message: Str {
+  below_mask      | "it's below the horizon mask, or about to be"
+  past_wrap_limit | "it's past the cable wrap limit, whichever way the mount turns"
+  no_clear_path   | "every path to it goes below the horizon mask"
+}
+
+// The wraps within the limit that turn the polar axis to `angle`: the first in each direction from
+// `from`, and one more turn back, which can leave room to track where the nearer one doesn't.
+fn windings(site: Site, from: Wrap, angle: Int) -> List<Wrap> {
+  claim every wrap in result {
+    wrap.abs() <= site.wrap_limit_arcsec and (wrap - angle) % turn == 0
+  }
+
+  // If the cables can reach the angle at all, there's a way to turn.
+  claim every wrap: Wrap {
+    if site.allows_wrap(from) and site.allows_wrap(wrap) and (wrap - angle) % turn == 0 {
+      result.size > 0
+    }
+  }
+
+  behind = from - (from - angle).floor_mod(turn)
+  var found = List<Wrap>()
+  if site.allows_wrap(behind) { found.push(behind) }
+  if site.allows_wrap(behind + turn) { found.push(behind + turn) }
+  if site.allows_wrap(behind - turn) { found.push(behind - turn) }
+  found
+}
+
+// How far the sky turns before the sign rule gives the other side.
+fn angle_to_flip(hour_angle: SignedAngle) -> Size {
+  claim 0 < result <= half_turn
+  claim sky.side_for(sky.signed(hour_angle + result)) != sky.side_for(hour_angle)
+
+  if hour_angle < 0 { -hour_angle } else { half_turn - hour_angle }
+}
+
+// The last position to which a target at `goal` can be followed, and what ends the track there.
+fn track_end(site: Site, goal: Axes, hour_angle: SignedAngle) -> (Axes, Limit) {
+  proved require site.allows(goal)
+  claim result.0.swing == goal.swing
+  claim 0 <= result.0.wrap - goal.wrap <= angle_to_flip(hour_angle)
+  claim every point: Axes {
+    if point.swing == goal.swing and goal.wrap <= point.wrap <= result.0.wrap { site.allows(point) }
+  }
+
+  flip_wrap = goal.wrap + angle_to_flip(hour_angle)
+  furthest = Axes { ..goal, wrap: min(flip_wrap, site.wrap_limit_arcsec) }
+  if routes.first_masked(site, Leg { from: goal, to: furthest }) is some(distance) {
+    return (Axes { ..goal, wrap: goal.wrap + distance - 1 }, :horizon)
+  }
+
+  (furthest, if furthest.wrap == flip_wrap { :meridian } else { :cables })
+}
+
+// Whether the plan keeps to the sign rule from the moment that it meets the target until its track
+// ends. Then the counterweight never rises above level while the mount tracks.
+pub spec fn keeps_sign_rule(site: Site, target: Coordinates, plan: Plan) -> Bool {
+  hour_angle = site.hour_angle(target, plan.starts)
+  goal = plan.course.approach.end()
+  tracked = plan.course.end().wrap - goal.wrap
+  from_park = goal.wrap - site.wrap_at_park_arcsec
+  tracked >= 0
+    and if hour_angle < 0 {
+      plan.side == :west
+        and goal.swing <= 0
+        and (from_park - quarter_turn - hour_angle) % turn == 0
+        and hour_angle + tracked <= 0
+    } else {
+      plan.side == :east
+        and goal.swing >= 0
+        and (from_park + quarter_turn - hour_angle) % turn == 0
+        and hour_angle + tracked <= half_turn
+    }
+}
+
+spec fn is_sound(site: Site, from: Axes, target: Coordinates, plan: Plan) -> Bool {
+  opaque
+  plan.course.approach.start() == from
+    and plan.course.is_safe(site)
+    and keeps_sign_rule(site, target, plan)
+}
+
+// Plans to meet the target at `starts`, with the polar axis wound to `wrap`.
+fn plan_winding(site: Site, from: Axes, target: Coordinates, starts: Moment, wrap: Wrap) -> Plan {
+  proved require (wrap - site.axes_for(site.hour_angle(target, starts), target.declination).0)
+      % turn
+    == 0
+  proved require site.allows_wrap(wrap)
+  claim if succeeds { is_sound(site, from, target, result) }
+
+  hour_angle = site.hour_angle(target, starts)
+  goal = Axes { wrap, swing: site.axes_for(hour_angle, target.declination).1 }
+  if not site.is_clear(patch_of(goal)) { fail Refusal.below_mask }
+
+  (end, limit) = track_end(site, goal, hour_angle)
+  if end.wrap - wrap < shortest_track {
+    match limit {
+      :horizon => fail Refusal.below_mask
+      :cables => fail Refusal.past_wrap_limit
+      :meridian => {}  // `past_imminent_flip` has ruled this out.
+    }
+  }
+
+  approach = routes.find(site, from, goal) else fail Refusal.no_clear_path
+  course = Course { approach, track: Track { starts, last_wrap: end.wrap } }
+  prove course.end() == end
+  prove course.is_safe(site)
+
+  side = sky.side_for(hour_angle)
+  flips_now = from.side() is some(present) and present != side
+  Plan { course, side, flips_now, starts, ends: starts + sky.time_to_turn(end.wrap - wrap), limit }
+}
+
+// Plans to meet the target at `starts`, whether or not the mount can get there by then.
+fn plan_meeting(
+  site: Site,
+  from: Axes,
+  target: Coordinates,
+  starts: Moment,
+  wanted: Duration,
+) -> Plan {
+  claim if succeeds { is_sound(site, from, target, result) }
+
+  (angle, swing) = site.axes_for(site.hour_angle(target, starts), target.declination)
+  if not site.is_clear(patch_of(Axes { wrap: angle, swing })) { fail Refusal.below_mask }
+
+  var refusal = Refusal.past_wrap_limit, best: Plan? = none
+  for wrap in windings(site, from.wrap, angle) {
+    invariant if best is some(chosen) { is_sound(site, from, target, chosen) }
+
+    found = plan_winding(site, from, target, starts, wrap) catch reason {
+      // The cables are only to blame if they rule out every winding.
+      if reason != :past_wrap_limit { refusal = reason }
+      continue
+    }
+
+    if best is not some(other) or found.cost(wanted) < other.cost(wanted) { best = found }
+  }
+
+  best else fail refusal
+}
+
+// The long way round is better than having to unwind the cables partway through.
+fn Plan.cost(self, wanted: Duration) -> (Bool, Int) {
+  (@limit == :cables and @ends < @starts + wanted, @course.approach.length())
+}
+
+// Plans a slew from `from` to a target that's to be tracked for `wanted`. The target moves
+// meanwhile, so the slew aims at where it will be once the mount has had time to get there.
+pub fn plan(site: Site, from: Axes, target: Coordinates, now: Moment, wanted: Duration) -> Plan {
+  claim if succeeds { result.course.approach.start() == from }
+  claim if succeeds { result.course.is_safe(site) }
+  claim if succeeds { keeps_sign_rule(site, target, result) }
+
+  // Each round allows at least `lead_time` more than the last, and no route is endless.
+  var allowed = lead_time
+  loop {
+    starts = past_imminent_flip(site, target, now + allowed + lead_time)
+    found = plan_meeting(site, from, target, starts, wanted)
+    allowed = slew_time(found.course.approach.length()) + lead_time
+    if now + allowed <= starts { return found }
+  }
+}
+
+// A target that's about to cross the meridian is met just after it has, which saves a flip.
+fn past_imminent_flip(site: Site, target: Coordinates, time: Moment) -> Moment {
+  left = angle_to_flip(site.hour_angle(target, time))
+  if left < shortest_track { time + sky.time_to_turn(left) } else { time }
+}

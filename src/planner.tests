@@ -1,0 +1,88 @@
+import ./horizon
+import ./samples { Place, pointing_error, stays_within_limits, target_at }
+
+const evening = Moment.from_seconds(1_800_000_000)
+
+// Plans from park. The angles are degrees.
+fn plan_at(place: Place, hour_angle: F64, declination: F64, wanted: Duration = 1h) -> Plan {
+  site = place.site()
+  plan(site, site.park(), target_at(site, evening, hour_angle, declination), evening, wanted)
+}
+
+test "a target in the east is met from the west side, with a flip due at the meridian" {
+  found = plan_at(:open_field, -15.0, 30.0)
+  expect found.side == :west and not found.flips_now and found.limit == :meridian
+  expect (found.ends - evening).seconds() == 3590  // a sidereal hour
+}
+
+test "at the end of that track, the next plan is a flip through the pole" {
+  site = Place.open_field.site()
+  first = plan_at(:open_field, -15.0, 30.0)
+  flip = plan(site, first.course.end(), target_at(site, evening, -15.0, 30.0), first.ends, 1h)
+  expect flip.side == :east and flip.flips_now and flip.limit == :horizon
+  expect flip.course.approach.length() > 179 * 3600
+}
+
+test "a target that never sets is due a flip under the pole" {
+  found = plan_at(:open_field, 170.0, 70.0)
+  expect found.side == :east and found.limit == :meridian
+}
+
+test "a target that crosses the meridian during the slew, or just after, needs no flip" {
+  expect plan_at(:open_field, each(-0.01, -0.05, -0.13), 30.0).side == :east
+  expect plan_at(:open_field, -0.2, 30.0).side == :west
+}
+
+test "the mount turns the long way round when the short way would overwind the cables" {
+  // The short way is 60 degrees forward, and the cables allow 50.
+  found = plan_at(:twisted_cables, -30.0, 50.0)
+  expect (found.course.approach.end().wrap - 540_000) / 3600 == -299
+}
+
+test "it also does when the cables would end the track early" {
+  expect plan_at(:twisted_cables, -50.0, 50.0, wanted: 10m).limit == :cables
+  expect plan_at(:twisted_cables, -50.0, 50.0, wanted: 2h).limit == :meridian
+}
+
+test "each refusal" {
+  expect plan_at(:open_field, 0.0, -45.0) fails :below_mask
+  expect plan_at(:open_field, 89.7, 0.0) fails :below_mask
+  expect plan_at(:garden, 90.0, 50.0) fails :below_mask
+  expect plan_at(:short_cables, 10.0, 30.0) fails :past_wrap_limit
+  expect plan_at(:short_cables, 80.0, 20.0) fails :no_clear_path
+}
+
+type HourAngleDegrees = Int where -180 <= it <= 180
+type DeclinationDegrees = Int where -90 <= it <= 90
+
+test "the model agrees that a plan stays within limits, and on its target" (
+  place: Place,
+  targets: [(HourAngleDegrees, DeclinationDegrees); 3],
+) {
+  site = place.site()
+  var from = site.park()
+  for (hour_angle, declination) in targets {
+    target = target_at(site, evening, F64(hour_angle), F64(declination))
+    found = plan(site, from, target, evening, 1h) catch _ { continue }
+    expect stays_within_limits(site, found.course.path())
+    expect evening + slew_time(found.course.approach.length()) < found.starts
+    for time in [found.starts, found.starts + 5s, found.ends] {
+      expect pointing_error(site, found.course.tracked_position(time), target, time) < 3.0
+    }
+
+    from = found.course.approach.end()
+  }
+}
+
+test "a target that's a degree above the mask can be reached from park" {
+  set_time_limit(120s)
+  site = each(Place.open_field, :garden, :southern_garden, :tropics, :twisted_cables).site()
+  for hour_angle in -170..180 by 40 {
+    for declination in -80..90 by 20 {
+      (altitude, azimuth) = samples.altitude_and_azimuth(site, F64(hour_angle), F64(declination))
+      if not (horizon.Direction { altitude, azimuth }).clears(site.horizon, 1.0) { continue }
+      target = target_at(site, evening, F64(hour_angle), F64(declination))
+      expect plan(site, site.park(), target, evening, 1h) succeeds
+    }
+  }
+}
