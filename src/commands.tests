@@ -1,0 +1,18 @@
+test "a target's name may have spaces" {
+  coordinates = Coordinates { right_ascension: 301_080, declination: 79_252 }
+  expect parse("add Crab  Nebula 05:34:32 +22:00:52 1h30m")
+    == :add(Target { name: "Crab Nebula", coordinates, duration: 90m })
+  expect parse("drop Crab Nebula") == :drop("Crab Nebula")
+}
+
+test "blank lines and comments are skipped" { expect parse(each("", " \t", " # tonight")) is none }
+
+test "each mistake" {
+  expect parse(each("slew", "drop", "cancel it")) fails :unknown_command
+  expect parse("add \u{1b}[2J 1:00 1:00 1m") fails :unprintable
+  expect parse([0xff]) fails :unprintable
+  expect parse("add 1:00 1:00 1m") fails :incomplete_target
+  expect parse("add a 24:00 1:00 1m") fails :bad_right_ascension
+  expect parse("add a 1:00 91:00 1m") fails :bad_declination
+  expect parse("add a 1:00 1:00 {each("0s", "-1m", "soon")}") fails :bad_duration
+}
