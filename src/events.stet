@@ -1,0 +1,75 @@
+// What the pilot reports, and the words for it.
+import time
+import ./planner { Limit, Plan, Refusal }
+import ./watch { Fault }
+
+// Why a slew or a track was given up.
+pub type Abort = canceled | missed | fault(Fault)
+
+pub type Ending = tracking | parked(Abort)
+
+// `wanted_until` is when the observer's time on the target will be up.
+pub data Departure { number: Int, target: Text, plan: Plan, wanted_until: Moment }
+
+pub type Event =
+  | slew_began(Departure)
+  | slew_ended(number: Int, target: Text, Ending)
+  | refused(target: Text, Refusal)
+  | observed(target: Text)
+  | track_ended(target: Text, Limit)
+  | aborting(target: Text, Abort)
+  | parking
+  | parked
+  | park_interrupted(Fault)
+  | no_way_to_park
+  | mount_silent
+  | mount_answering
+
+pub fn Event.text(self) -> Text {
+  match self {
+    :slew_began(departure) => departure.text()
+    :slew_ended(number, target, :tracking) => "slew {number} ended: tracking {target}"
+    :slew_ended(number, _, :parked(_)) => "slew {number} ended: parked"
+    :refused(target, refusal) => "{target} refused: {refusal.message}"
+    :observed(target) => "{target} is done"
+    :track_ended(target, limit) => "{target} has reached {limit_name(limit)}"
+    :aborting(target, :canceled) => "{target} canceled"
+    :aborting(target, :missed) => "{target} aborted: the mount got there too late to track it"
+    :aborting(target, :fault(fault)) => "{target} aborted: {fault.message}; the queue is paused"
+    :parking => "parking"
+    :parked => "parked"
+    :park_interrupted(fault) => "not parked yet: {fault.message}; still trying"
+    :no_way_to_park => "there's no clear path to park from here; holding still until there is"
+    :mount_silent => "the mount isn't answering; still trying"
+    :mount_answering => "the mount is answering again"
+  }
+}
+
+// Whether the observer got less than they asked for, other than by their own cancel.
+pub fn Event.is_setback(self) -> Bool {
+  self is :refused(..) | :track_ended(_, :horizon) | :aborting(_, :fault(_))
+}
+
+table limit_name(limit: Limit) -> Str {
+  :meridian => "the meridian"
+  :horizon  => "the horizon mask"
+  :cables   => "the cable wrap limit"
+}
+
+fn Departure.text(self) -> Text {
+  (from, to) = (@plan.course.approach.start().wrap, @plan.course.approach.end().wrap)
+  flip = if @plan.flips_now { "flip now, " } else { "" }
+  ends = clock_text(@plan.ends)
+  later: Text = match @plan.limit {
+    _ if @plan.ends >= @wanted_until => if @plan.flips_now { "" } else { ", no flip" }
+    :meridian => ", flip due at {ends}"
+    :horizon | :cables => ", reaches {limit_name(@plan.limit)} at {ends}"
+  }
+
+  "slew {@number} to {@target}: {flip}pier {@plan.side.name}, wrap {from}\" to {to}\"{later}"
+}
+
+pub fn clock_text(moment: Moment) -> Text {
+  of_day = time.time_of_day(moment)
+  "{of_day.hour.zero_pad(2)}:{of_day.minute.zero_pad(2)}:{of_day.second.zero_pad(2)}"
+}

@@ -1,0 +1,80 @@
+// What there is to show the observer. The pilot only adds to it, so a terminal that's slow or
+// stuck never holds up the watch on the mount.
+import tasks
+import ./events { Event, clock_text }
+import ./protocol { Telemetry }
+import ./site { Site }
+
+pub type Entry = event(Moment, Event) | answer(Text) | complaint(Text)
+
+pub fn Entry.text(self) -> Text {
+  match self {
+    :event(time, event) => "{clock_text(time)} {event.text()}"
+    :answer(text) | :complaint(text) => text
+  }
+}
+
+pub data Status { activity: Text, telemetry: Telemetry }
+
+pub fn Status.text(self, site: Site) -> Text {
+  Telemetry { time, position, .. } = @telemetry
+  direction = site.direction(position)
+  pier = if position.side() is some(side) { ", pier {side.name}" } else { "" }
+
+  // Rounded first, so that a hair west of north doesn't show as 360.
+  azimuth = (direction.azimuth * 10.0).round().floor_mod(3600.0) / 10.0
+  place = "alt {direction.altitude.to_fixed(1)}, az {azimuth.to_fixed(1)}"
+  "{clock_text(time)} {@activity}: {place}{pier}, wrap {position.wrap}\""
+}
+
+pub type Pages { unshown: List<Entry> = [], status: Status, had_setback: Bool = false }
+
+pub shared port Logbook = Pages {
+  record,
+  answer,
+  complain,
+  note_telemetry,
+  take_unshown,
+  has_unshown,
+  latest,
+  is_clean,
+}
+
+pub const written = tasks.Notify.new()
+
+// `telemetry` is the mount's, as it stands parked at the start.
+pub fn Pages.new(telemetry: Telemetry) -> Pages {
+  Pages { status: Status { activity: "parked", telemetry } }
+}
+
+// The event is dated by the latest telemetry.
+fn Pages.record(edit self, take event: Event) {
+  match event {
+    :slew_began(departure) => @status.activity = "slewing to {departure.target}"
+    :slew_ended(_, target, :tracking) => @status.activity = "tracking {target}"
+    :parking => @status.activity = "parking"
+    :parked | :slew_ended(_, _, :parked(_)) => @status.activity = "parked"
+    else => {}
+  }
+
+  if event.is_setback() { @had_setback = true }
+  @write(:event(@status.telemetry.time, event))
+}
+
+fn Pages.answer(edit self, text: Str) { @write(:answer(text)) }
+
+fn Pages.complain(edit self, text: Str) {
+  @had_setback = true
+  @write(:complaint(text))
+}
+
+fn Pages.write(edit self, take entry: Entry) {
+  @unshown.push(entry)
+  written.wake_all()
+}
+
+fn Pages.note_telemetry(edit self, telemetry: Telemetry) { @status.telemetry = telemetry }
+fn Pages.take_unshown(edit self) -> List<Entry> { replace(edit @unshown, []) }
+fn Pages.has_unshown(self) -> Bool { not @unshown.is_empty() }
+fn Pages.latest(self) -> Status { @status }
+fn Pages.is_clean(self) -> Bool { not @had_setback }

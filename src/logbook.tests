@@ -1,0 +1,31 @@
+import ./events { Departure }
+import ./planner
+import ./samples { Place, target_at }
+
+const eight_o_clock = Moment.from_seconds(1_800_000_000)
+
+test "a slew is announced with what will end its track, if that comes in time to matter" {
+  site = Place.open_field.site()
+  plan =
+    planner.plan(site, site.park(), target_at(site, eight_o_clock, -15.0, 30.0), eight_o_clock, 1h)
+  long = Departure { number: 1, target: "M1", plan, wanted_until: eight_o_clock + 2h }
+  expect Event.slew_began(long).text().starts_with("slew 1 to M1: pier west, wrap 0\" to 270")
+  expect Event.slew_began(long).text().ends_with(", flip due at 08:59:50")
+
+  short = Departure { ..long, wanted_until: eight_o_clock + 30m }
+  expect Event.slew_began(short).text().ends_with(", no flip")
+}
+
+test "events are shown once, in order, and set the status" {
+  site = Place.open_field.site()
+  var pages = Pages.new(Telemetry { time: eight_o_clock, position: site.park(), motion: :still })
+  expect pages.latest().text(site) == "08:00:00 parked: alt 50.0, az 0.0, wrap 0\""
+
+  pages.record(:slew_ended(1, "M1", :tracking))
+  expect pages.latest().activity == "tracking M1" and pages.is_clean()
+
+  pages.record(:track_ended("M1", :horizon))
+  expect pages.take_unshown().map(entry => entry.text())
+    == ["08:00:00 slew 1 ended: tracking M1", "08:00:00 M1 has reached the horizon mask"]
+  expect not pages.has_unshown() and not pages.is_clean()
+}
