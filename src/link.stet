@@ -1,0 +1,52 @@
+// The program's end of the line to the mount.
+import tasks
+import ./course { Course }
+import ./logbook { Logbook }
+import ./protocol { Command, Mount, Request, Telemetry }
+import ./site { Site }
+
+const retry_pause = 200ms
+const tries_before_warning = 3
+
+// `latest` is the telemetry from the last reply.
+pub type Link { pub readonly latest: Telemetry, sent: Int }
+
+// Stops the mount, whatever it was doing.
+pub fn Link.open() -> Link {
+  Link { latest: ask(Request { number: 1, command: :stop }), sent: 1 }
+}
+
+pub fn Link.poll(edit self) { @send(:status) }
+pub fn Link.stop(edit self) { @send(:stop) }
+
+// This is the only way to make the mount move.
+pub fn Link.slew(edit self, site: Site, course: Course) {
+  proved require course.is_safe(site)
+
+  @send(:slew(course))
+}
+
+fn Link.send(edit self, take command: Command) {
+  @sent += 1
+  @latest = ask(Request { number: @sent, command })
+}
+
+// Repeats the request until it's answered. There's nothing better to do meanwhile, since only the
+// mount can end a slew, and by itself it never leaves the course that it was last given.
+fn ask(request: Request) -> Telemetry {
+  line = request.line()
+  var tries = 0
+  loop {
+    if Mount.exchange(line) is :ok(answer)
+        and protocol.parse_reply(answer) is some(reply)
+        and reply.number == request.number {
+      Logbook.note_telemetry(reply.telemetry)
+      if tries >= tries_before_warning { Logbook.record(:mount_answering) }
+      return reply.telemetry
+    }
+
+    tries += 1
+    if tries == tries_before_warning { Logbook.record(:mount_silent) }
+    if tasks.sleep(retry_pause) is not :woke { panic("the pilot is shielded from cancels") }
+  }
+}
