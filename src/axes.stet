@@ -52,10 +52,16 @@ pub type Path { pub readonly legs: List<Leg> }
   claim @legs.size > 0
   claim every i in 1..@legs.size { @legs[i - 1].to == @legs[i].from }
 
+pub fn Path.at(point: Axes) -> Path {
+  claim every other: Axes { result.has(other) == (other == point) }
+
+  Path { legs: [Leg { from: point, to: point }] }
+}
+
 pub fn Path.through(start: Axes, waypoints: [Axes]) -> Path {
   claim result.start() == start and result.end() == (waypoints.last() else start)
 
-  var path = Path { legs: [Leg { from: start, to: start }] }
+  var path = Path.at(start)
   for index, waypoint in waypoints {
     invariant path.start() == start and path.end() == (waypoints[..index].last() else start)
 
@@ -71,7 +77,7 @@ pub fn Path.has(self, point: Axes) -> Bool { @legs.any(leg => leg.has(point)) }
 pub fn Path.length(self) -> Int { @legs.sum(leg => leg.length()) }
 
 // Both axes turn together until one has arrived, and then the other goes on alone.
-pub fn Path.go_to(edit self, goal: Axes) {
+fn Path.go_to(edit self, goal: Axes) {
   claim @start() == (old self).start() and @end() == goal
 
   from = @end()
@@ -85,6 +91,13 @@ pub fn Path.add(edit self, leg: Leg) {
   claim @legs == old @legs + [leg]
 
   @legs.push(leg)
+}
+
+pub fn Path.append(edit self, onward: Path) {
+  proved require onward.start() == @end()
+  claim @legs == old @legs + onward.legs
+
+  @legs.extend(onward.legs)
 }
 
 // Where the axes are after `distance` along the path, which is its end if it's shorter than that.

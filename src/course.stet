@@ -35,12 +35,6 @@ pub spec fn Course.is_safe(self, site: Site) -> Bool {
   }
 }
 
-pub fn Course.path(self) -> Path {
-  var path = @approach
-  path.add(@tracked_leg())
-  path
-}
-
 // Where on the track the mount belongs at this time.
 pub fn Course.tracked_position(self, time: Moment) -> Axes {
   track = @track else return @approach.end()

@@ -1,3 +1,4 @@
+import ./axes { Path }
 import ./horizon
 import ./samples { Place, pointing_error, stays_within_limits, target_at }
 
@@ -64,7 +65,10 @@ test "the model agrees that a plan stays within limits, and on its target" (
   for (hour_angle, declination) in targets {
     target = target_at(site, evening, F64(hour_angle), F64(declination))
     found = plan(site, from, target, evening, 1h) catch _ { continue }
-    expect stays_within_limits(site, found.course.path())
+    expect stays_within_limits(site, found.course.approach)
+    expect stays_within_limits(site, Path.through(found.course.approach.end(), [
+      found.course.end(),
+    ]))
     expect evening + slew_time(found.course.approach.length()) < found.starts
     for time in [found.starts, found.starts + 5s, found.ends] {
       expect pointing_error(site, found.course.tracked_position(time), target, time) < 3.0

@@ -6,7 +6,7 @@ import ./protocol { Mount, Reply, Request, Telemetry }
 // A mount at rest is on a course that goes nowhere.
 pub type Simulator { course: Course, began: Moment, last_number: Int = 0 }
 
-fn rest_at(position: Axes) -> Course { Course { approach: Path.through(position, []) } }
+fn rest_at(position: Axes) -> Course { Course { approach: Path.at(position) } }
 
 pub fn Simulator.new(position: Axes, now: Moment) -> Simulator {
   Simulator { course: rest_at(position), began: now }

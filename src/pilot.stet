@@ -1,0 +1,212 @@
+// Takes the mount through the observer's queue.
+import tasks
+import ./axes { Axes, Path }
+import ./course { Course }
+import ./desk { Desk, Target }
+import ./events { Abort, Departure, Ending }
+import ./link { Link }
+import ./logbook { Logbook }
+import ./planner
+import ./protocol { Telemetry }
+import ./routes { is_safe }
+import ./site { Site }
+import ./slew { Slew, is_parked }
+import ./watch { Watch }
+
+// `trail` leads from park through wherever the mount may be, so there's always a way back.
+type Pilot { site: Site, poll_interval: Duration, link: Link, trail: Path, slews: Int = 0 }
+  claim @trail.start() == @site.park() and is_safe(@site, @trail)
+
+// Returns once the observer is done and the mount is parked. A canceled task would have to leave
+// the mount where it was, so this ignores cancels. Ask it to stop with `Desk.quit`.
+pub fn run(site: Site, poll_interval: Duration) {
+  require site.allows(site.park())
+
+  tasks.uncanceled(forever, () => {
+    var pilot = Pilot { site, poll_interval, link: Link.open(), trail: Path.at(site.park()) }
+
+    while pilot.take_turn() {}
+  })
+}
+
+// Returns false when the session is over.
+fn Pilot.take_turn(edit self) -> Bool {
+  claim if not result { is_parked(@site, @link.latest) }
+
+  if Desk.next_target() is some(target) {
+    @observe(target)
+    return true
+  }
+
+  if not is_parked(@site, @link.latest) {
+    @park()
+    Logbook.record(:parked)
+  }
+
+  Desk.note_parked()
+  if Desk.is_over() { return false }
+
+  _ = desk.changed.wait_until(@poll_interval, () => Desk.has_work() or Desk.is_over())
+  @link.poll()
+  true
+}
+
+// Slews to the target and tracks it until its time is up. Each flip on the way is a fresh slew.
+fn Pilot.observe(edit self, target: Target) {
+  // The target's time starts when it's first tracked.
+  var until: Moment? = none
+  loop {
+    way_back = @halt()
+    Telemetry { time: now, position, .. } = @link.latest
+    if Desk.must_park() { return Logbook.record(:aborting(target.name, :canceled)) }
+
+    wanted = until.map(end => end - now) else target.duration
+    if wanted <= 0s { return Logbook.record(:observed(target.name)) }
+
+    plan = planner.plan(@site, position, target.coordinates, now, wanted) catch refusal {
+      return Logbook.record(:refused(target.name, refusal))
+    }
+
+    @slews += 1
+    wanted_until = until else plan.starts + wanted
+    match @slew(Departure { number: @slews, target: target.name, plan, wanted_until }, way_back) {
+      :tracking => {}
+      :parked(:missed) => continue
+      :parked(:canceled | :fault(_)) => return
+    }
+
+    end = until else @link.latest.time + wanted
+    until = end
+    if @track(plan.course, end) is some(reason) { return @abort(target.name, reason) }
+    if @link.latest.time >= end { continue }
+
+    Logbook.record(:track_ended(target.name, plan.limit))
+    if plan.limit == :horizon { return }
+  }
+}
+
+spec fn may_set_off(site: Site, course: Course, way_back: Path) -> Bool {
+  course.is_safe(site)
+    and is_safe(site, way_back)
+    and way_back.start() == course.approach.start()
+    and way_back.end() == site.park()
+}
+
+// Starts the mount on a course. `way_back` leads to park from where that begins.
+fn Pilot.set_off(edit self, course: Course, way_back: Path) -> Watch {
+  proved require may_set_off(@site, course, way_back)
+  claim every point: Axes {
+    if course.has(point) { @trail.has(point) }
+  }
+
+  var trail = way_back.back_from(way_back.end()) else panic("a path has its own end")
+  trail.append(course.approach)
+  trail.add(course.tracked_leg())
+  @trail = trail
+  @link.slew(@site, course)
+  Watch.new(course, @link.latest)
+}
+
+fn Pilot.slew(edit self, departure: Departure, way_back: Path) -> Ending {
+  proved require may_set_off(@site, departure.plan.course, way_back)
+  claim if result is :parked(_) { is_parked(@site, @link.latest) }
+
+  slew = Slew.begin(departure)
+  var watch = @set_off(departure.plan.course, way_back)
+  var reason = Abort.canceled
+  while not Desk.must_park() {
+    match watch.assess(@link.latest) {
+      :under_way => @poll_or_cancel()
+      :on_target => {
+        slew.end_tracking(@link.latest)
+        return :tracking
+      }
+      :at_end => {
+        reason = :missed
+        break
+      }
+      :faulty(fault) => {
+        reason = :fault(fault)
+        break
+      }
+    }
+  }
+
+  @abort(departure.target, reason)
+  @park()
+  slew.end_parked(@site, @link.latest, reason)
+  :parked(reason)
+}
+
+// Follows the target until `end`, or until the track ends. Returns the reason if it has to give up.
+fn Pilot.track(edit self, course: Course, end: Moment) -> Abort? {
+  var watch = Watch.new(course, @link.latest)
+  while not Desk.must_park() {
+    match watch.assess(@link.latest) {
+      :faulty(fault) => return :fault(fault)
+      :at_end => return none
+      :under_way | :on_target => if @link.latest.time >= end { return none }
+    }
+
+    @poll_or_cancel()
+  }
+
+  :canceled
+}
+
+// A fault is treated as a cancel, so a mount that misbehaves isn't sent anywhere else unasked.
+fn Pilot.abort(self, target: Str, reason: Abort) {
+  Logbook.record(:aborting(target, reason))
+  if reason is :fault(_) { Desk.cancel() }
+}
+
+fn Pilot.poll_or_cancel(edit self) {
+  if not desk.changed.wait_until(@poll_interval, () => Desk.must_park()) { @link.poll() }
+}
+
+// Nothing interrupts this, and it doesn't return until the mount reports that it's parked.
+fn Pilot.park(edit self) {
+  claim is_parked(@site, @link.latest)
+
+  Logbook.record(:parking)
+  var has_warned = false
+  loop {
+    way_back = @halt()
+    if is_parked(@site, @link.latest) { return }
+
+    var watch = @set_off(Course { approach: way_back }, way_back)
+    var progress = watch.assess(@link.latest)
+    while progress == :under_way {
+      @poll()
+      progress = watch.assess(@link.latest)
+    }
+
+    if progress is :faulty(fault) {
+      if not has_warned { Logbook.record(:park_interrupted(fault)) }
+      has_warned = true
+      @link.stop()
+      @poll()
+    }
+  }
+}
+
+// Stops the mount, and returns a way to park from where it stands. There's only none if the mount
+// has strayed, and then it's held still until somebody moves it.
+fn Pilot.halt(edit self) -> Path {
+  claim result.start() == @link.latest.position and result.end() == @site.park()
+  claim is_safe(@site, result)
+
+  @link.stop()
+  var has_warned = false
+  loop {
+    if routes.way_to_park(@site, @trail, @link.latest.position) is some(path) { return path }
+    if not has_warned { Logbook.record(:no_way_to_park) }
+    has_warned = true
+    @poll()
+  }
+}
+
+fn Pilot.poll(edit self) {
+  _ = tasks.sleep(@poll_interval)
+  @link.poll()
+}

@@ -1,0 +1,196 @@
+// The pilot flies the simulated mount, with the limits checked by the model at every step.
+import ./desk { Orders }
+import ./logbook { Pages }
+import ./protocol { Mount }
+import ./samples { Place }
+import ./simulator { MountClock, Simulator }
+
+const dusk = Moment.from_seconds(1_800_000_000)
+
+// The simulator, with a record of where it has been since the request before last.
+shared type TestMount {
+  site: Site,
+  simulator: Simulator,
+  clock: MountClock,
+  passed: List<Telemetry>,
+}
+
+fn TestMount.new(site: Site) -> TestMount {
+  simulator = Simulator.new(site.park(), dusk)
+  clock = MountClock { start: dusk, started: Clock.monotonic(), speed: 1 }
+  TestMount { site, passed: [simulator.telemetry(dusk)], simulator, clock }
+}
+
+fn TestMount.latest(self) -> Telemetry { @passed[@passed.size - 1] }
+
+fn TestMount.move_to(edit self, site: Site) {
+  @site = site
+  @simulator = Simulator.new(site.park(), dusk)
+  @passed = [@simulator.telemetry(dusk)]
+}
+
+TestMount is Mount {
+  fn exchange(edit self, line: Str) -> Mount.exchange {
+    now = @clock.now()
+    @passed = [@latest()]
+    while @latest().time < now {
+      // Each step is 0.4 degrees of a slew, or 0.25 of a track.
+      step = if @latest().motion is :slewing { 100ms } else { 1m }
+      @passed.push(@simulator.telemetry(min(@latest().time + step, now)))
+    }
+
+    reply = @simulator.answer(line, now)
+    @passed.push(@simulator.telemetry(now))
+    :ok(reply)
+  }
+}
+
+with Mount = TestMount.new(Place.garden.site()),
+  Desk = Orders.new(),
+  Logbook = Pages.new(Mount.latest())
+
+// A telescope that's tracking has to be on the east side just when it looks west of the meridian.
+fn is_on_right_side(site: Site, report: Telemetry) -> Bool {
+  (hour_angle, _) = samples.place_in_sky(site, report.position)
+  westward = hour_angle.to_radians().sin()
+  report.motion != :tracking or F64(report.position.swing.sign()) * westward > -1e-9
+}
+
+fn keeps_the_rules() -> Bool {
+  Mount.passed.all(
+    report => samples.is_within_limits(Mount.site, report.position)
+      and is_on_right_side(Mount.site, report)
+  )
+}
+
+// The angles are degrees, at dusk.
+fn queue(name: Str, hour_angle: F64, declination: F64, duration: Duration) {
+  coordinates = samples.target_at(Mount.site, dusk, hour_angle, declination)
+  Desk.add(Target { name, coordinates, duration })
+}
+
+// Runs the pilot beside the observer, until both are done.
+fn fly(poll_interval: Duration = 1s, observer: fn()) {
+  site = Mount.site
+  always(keeps_the_rules, () => {
+    _ = tasks.all(
+      () => {
+        observer()
+        Desk.finish()
+      },
+      () => run(site, poll_interval),
+    )
+  })
+
+  expect Mount.latest().position == site.park() and Mount.latest().motion == :still
+}
+
+// What has happened, in short. Every slew has to have ended, once, before the next began.
+fn story() -> List<Text> {
+  var lines = List<Text>(), open: Int? = none
+  for entry in Logbook.take_unshown() {
+    :event(_, event) = entry else continue
+    match event {
+      :slew_began(departure) => {
+        expect open is none
+        open = departure.number
+        verb = if departure.plan.flips_now { "flip" } else { "slew" }
+        lines.push("{verb} to {departure.target}, {departure.plan.side.name}")
+      }
+      :slew_ended(number, _, ending) => {
+        expect open.take() == number
+        lines.push(if ending is :tracking { "ends tracking" } else { "ends parked" })
+      }
+      :parking => {}
+      else => lines.push(event.text())
+    }
+  }
+
+  expect open is none
+  lines
+}
+
+test "a flip that falls due while tracking runs as a fresh slew" {
+  Mount.move_to(each(Place.garden, :southern_garden, :tropics, :twisted_cables).site())
+  queue("a", -0.5, 0.0, 5m)
+  fly(() => {})
+  expect story() == [
+    "slew to a, west",
+    "ends tracking",
+    "a has reached the meridian",
+    "flip to a, east",
+    "ends tracking",
+    "a is done",
+    "parked",
+  ]
+}
+
+test "a target that never sets gets a flip under the pole too" {
+  queue("a", 179.0, 70.0, 10m)
+  fly(() => {})
+  expect story().filter(line => line.contains(" to ")) == ["slew to a, east", "flip to a, west"]
+}
+
+test "a refused target is skipped, and one that sets is left at the mask" {
+  queue("hidden", 0.0, -35.0, 1m)
+  queue("setting", 73.5, 0.0, 1h)
+  queue("high", -20.0, 40.0, 10s)
+  fly(() => {})
+  expect story() == [
+    "hidden refused: it's below the horizon mask, or about to be",
+    "slew to setting, east",
+    "ends tracking",
+    "setting has reached the horizon mask",
+    "flip to high, west",
+    "ends tracking",
+    "high is done",
+    "parked",
+  ]
+}
+
+test "a track stops at the wrap limit when there's no other way to wind" {
+  Mount.move_to(Place.short_cables.site())
+  queue("a", -30.5, 50.0, 1h)
+  fly(() => {})
+  expect story()[1..] == [
+    "ends tracking",
+    "a has reached the cable wrap limit",
+    "a refused: it's past the cable wrap limit, whichever way the mount turns",
+    "parked",
+  ]
+}
+
+test "a cancel at any moment parks the mount, and holds the queue" (seconds: Seconds) {
+  queue("behind the tree", 80.0, 20.0, 10s)
+  queue("across the pier", -10.0, 10.0, 10m)
+  queue("never", 10.0, 60.0, 1m)
+  fly(() => {
+    _ = tasks.sleep(1s * seconds)
+    Desk.cancel()
+    _ = tasks.sleep(3m)
+    expect Mount.latest().position == Mount.site.park()
+  })
+
+  expect not story().any(line => line.contains("never"))
+  expect Desk.waiting().last()?.name == "never"
+}
+
+type Seconds = Int where 0 <= it <= 150
+
+test "a cancel stops a slew without waiting for the next poll, and resume goes on" {
+  queue("a", 30.0, 10.0, 1m)
+  queue("b", 30.0, 60.0, 10s)
+  fly(poll_interval: 4s, () => {
+    _ = tasks.sleep(5s)
+    Desk.cancel()
+    _ = tasks.sleep(200ms)
+    expect Mount.latest().position.swing < 22 * 3600
+    expect Mount.exchange.calls.last() is some(call) and call.args.line.ends_with(" 0,0")
+    Desk.resume()
+  })
+
+  expect story() == [
+    "slew to a, east", "a canceled", "ends parked", "slew to b, east", "ends tracking", "b is done",
+    "parked",
+  ]
+}

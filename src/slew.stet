@@ -1,0 +1,31 @@
+// A slew in progress. It can't be copied or dropped, and only the two functions here that end it
+// can take it apart, so every slew ends exactly once.
+import ./events { Abort, Departure }
+import ./logbook { Logbook }
+import ./protocol { Telemetry }
+import ./site { Site }
+
+pub unique type Slew { number: Int, target: Text } must finish
+
+pub fn is_parked(site: Site, report: Telemetry) -> Bool {
+  report.motion == :still and report.position == site.park()
+}
+
+pub fn Slew.begin(departure: Departure) -> Slew {
+  Logbook.record(:slew_began(departure))
+  Slew { number: departure.number, target: departure.target }
+}
+
+pub fn Slew.end_tracking(take self, report: Telemetry) {
+  proved require report.motion == :tracking
+
+  Slew { number, target } = take self
+  Logbook.record(:slew_ended(number, target, :tracking))
+}
+
+pub fn Slew.end_parked(take self, site: Site, report: Telemetry, reason: Abort) {
+  proved require is_parked(site, report)
+
+  Slew { number, target } = take self
+  Logbook.record(:slew_ended(number, target, :parked(reason)))
+}
