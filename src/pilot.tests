@@ -1,4 +1,6 @@
 // The pilot flies the simulated mount, with the limits checked by the model at every step.
+import sim
+import ./axes { Axes }
 import ./desk { Orders }
 import ./logbook { Pages }
 import ./protocol { Mount }
@@ -27,6 +29,13 @@ fn TestMount.move_to(edit self, site: Site) {
   @site = site
   @simulator = Simulator.new(site.park(), dusk)
   @passed = [@simulator.telemetry(dusk)]
+}
+
+// Stops the mount dead, and shifts its declination axis by `swing`.
+fn TestMount.knock(edit self, swing: Int) {
+  now = @clock.now()
+  position = @simulator.telemetry(now).position
+  @simulator = Simulator.new(Axes { ..position, swing: position.swing + swing }, now)
 }
 
 TestMount is Mount {
@@ -193,4 +202,116 @@ test "a cancel stops a slew without waiting for the next poll, and resume goes o
     "slew to a, east", "a canceled", "ends parked", "slew to b, east", "ends tracking", "b is done",
     "parked",
   ]
+}
+
+test "a mount that stalls or strays is parked, and the queue is held" {
+  (swing, fault) = each((0, "stalled"), (900, "left its planned path"))
+  queue("a", 30.0, 10.0, 5m)
+  queue("b", 30.0, 60.0, 10s)
+  fly(() => {
+    _ = tasks.sleep(5s)
+    Mount.knock(swing)
+  })
+
+  expect story()[1..] == ["a aborted: the mount {fault}; the queue is paused", "ends parked"]
+  expect Desk.count() == 1 and not Logbook.is_clean()
+}
+
+test "a stall while tracking parks the mount, even if it stalls again on the way" {
+  queue("a", 30.0, 10.0, 5m)
+  fly(() => {
+    for pause in [1m, 5s, 5s] {
+      _ = tasks.sleep(pause)
+      Mount.knock(0)
+    }
+  })
+
+  expect story()[1..] == [
+    "ends tracking",
+    "a aborted: the mount stalled; the queue is paused",
+    "not parked yet: the mount stalled; still trying",
+    "parked",
+  ]
+}
+
+test "a mount that has strayed to where no route is clear is held, and its slew stays open" {
+  // The tree is between this place and the pole, and the cables don't reach round it.
+  Mount.move_to(Place.short_cables.site())
+  queue("a", 80.0, 85.0, 5m)
+  fly(() => {
+    _ = tasks.sleep(4s)
+    Mount.knock(65 * 3600)
+    _ = tasks.sleep(20s)
+    expect Mount.latest().position.swing == 70 * 3600
+    expect Logbook.latest().activity == "parking"
+    Mount.knock(-65 * 3600)
+  })
+
+  expect story()[2..]
+    == ["there's no clear path to park from here; holding still until there is", "ends parked"]
+}
+
+test "a slew that's only seen after its track is over ends parked, and is tried again" {
+  queue("a", -0.5, 30.0, 10s)
+  fly(poll_interval: 3m, () => {})
+  expect story() == [
+    "slew to a, west",
+    "a aborted: the mount got there too late to track it",
+    "ends parked",
+    "slew to a, east",
+    "ends tracking",
+    "a is done",
+    "parked",
+  ]
+}
+
+test "whatever the line loses or delays, a flip keeps the rules and the target is observed" {
+  set_time_limit(120s)
+  queue("a", -0.25, 60.0, 2m)
+  simulate(() => fly(poll_interval: 10s, () => {}))
+  expect story().has("a is done") and Logbook.is_clean()
+}
+
+test "whatever the line loses or delays, a cancel ends parked" {
+  set_time_limit(120s)
+  queue("behind the tree", 80.0, 20.0, 1h)
+  queue("never", 10.0, 60.0, 1m)
+  simulate(() => fly(poll_interval: 10s, () => {
+    _ = tasks.sleep(1s * Sim.below(60))
+    Desk.cancel()
+  }))
+
+  expect not story().any(line => line.contains("never"))
+}
+
+type HourAngleDegrees = Int where -180 <= it <= 180
+type DeclinationDegrees = Int where -90 <= it <= 90
+
+type Step =
+  | add(HourAngleDegrees, DeclinationDegrees)
+  | wait(Seconds)
+  | cancel
+  | resume
+  | stall
+  | quit
+
+type Steps = List<Step> where it.size <= 12
+
+test "any night keeps the rules" (place: Place, steps: Steps) {
+  set_time_limit(120s)
+  Mount.move_to(place.site())
+  fly(poll_interval: 5s, () => {
+    for step in steps {
+      match step {
+        :add(hour_angle, declination) => queue("a", F64(hour_angle) - 0.4, F64(declination), 2m)
+        :wait(seconds) => _ = tasks.sleep(1s * seconds)
+        :cancel => Desk.cancel()
+        :resume => Desk.resume()
+        :stall => Mount.knock(0)
+        :quit => Desk.quit()
+      }
+    }
+  })
+
+  _ = story()
 }
