@@ -11,7 +11,7 @@ test "a request is repeated until its own reply comes" {
   Mount.exchange.answer_next(each(:timed_out, :malformed, :ok("ERROR"), :ok("9 0 5,5 STILL")))
   expect Link.open().latest.position == park
   expect Mount.exchange.calls.map(call => call.args.line) == ["1 STOP", "1 STOP"]
-  expect not Logbook.has_unshown()
+  expect not Logbook.has_news()
 }
 
 test "the observer is told once that the mount is silent, and once that it's back" {

@@ -27,7 +27,12 @@ pub fn Status.text(self, site: Site) -> Text {
   "{clock_text(time)} {@activity}: {place}{pier}, wrap {position.wrap}\""
 }
 
-pub type Pages { unshown: List<Entry> = [], status: Status, had_setback: Bool = false }
+pub type Pages {
+  unshown: List<Entry> = [],
+  status: Status,
+  had_setback: Bool = false,
+  is_closed: Bool = false,
+}
 
 pub shared port Logbook = Pages {
   record,
@@ -35,7 +40,9 @@ pub shared port Logbook = Pages {
   complain,
   note_telemetry,
   take_unshown,
-  has_unshown,
+  close,
+  has_news,
+  is_finished,
   latest,
   is_clean,
 }
@@ -73,8 +80,15 @@ fn Pages.write(edit self, take entry: Entry) {
   written.wake_all()
 }
 
+// The pilot has nothing more to report.
+fn Pages.close(edit self) {
+  @is_closed = true
+  written.wake_all()
+}
+
 fn Pages.note_telemetry(edit self, telemetry: Telemetry) { @status.telemetry = telemetry }
 fn Pages.take_unshown(edit self) -> List<Entry> { replace(edit @unshown, []) }
-fn Pages.has_unshown(self) -> Bool { not @unshown.is_empty() }
+fn Pages.has_news(self) -> Bool { @is_closed or not @unshown.is_empty() }
+fn Pages.is_finished(self) -> Bool { @is_closed and @unshown.is_empty() }
 fn Pages.latest(self) -> Status { @status }
 fn Pages.is_clean(self) -> Bool { not @had_setback }

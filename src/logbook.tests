@@ -27,5 +27,5 @@ test "events are shown once, in order, and set the status" {
   pages.record(:track_ended("M1", :horizon))
   expect pages.take_unshown().map(entry => entry.text())
     == ["08:00:00 slew 1 ended: tracking M1", "08:00:00 M1 has reached the horizon mask"]
-  expect not pages.has_unshown() and not pages.is_clean()
+  expect not pages.has_news() and not pages.is_clean()
 }

@@ -1,0 +1,91 @@
+// Carries out the observer's commands, and serves an observer who isn't at a terminal.
+import io
+import tasks
+import time
+import ./commands { Command }
+import ./desk { Desk }
+import ./logbook { Logbook }
+import ./site { Site }
+
+pub fn obey(site: Site, take command: Command) {
+  match take command {
+    :add(target) => {
+      note = if Desk.is_held() { "; the queue is paused until you resume" } else { "" }
+      Logbook.answer("queued {target.name}{note}")
+      Desk.add(target)
+    }
+    :drop(name) => if Desk.drop(name) > 0 {
+      Logbook.answer("dropped {name}")
+    } else {
+      Logbook.complain("{name} isn't in the queue")
+    }
+    :list => list_queue()
+    :status => Logbook.answer(Logbook.latest().text(site))
+    :cancel => {
+      Desk.cancel()
+      Logbook.answer("the queue is paused until you resume")
+    }
+    :resume => {
+      Desk.resume()
+      Logbook.answer("resumed")
+    }
+    :finish => Desk.finish()
+    :quit => Desk.quit()
+    :help => for line in commands.help.lines() { Logbook.answer(line) }
+  }
+}
+
+fn list_queue() {
+  targets = Desk.waiting()
+  if targets.is_empty() { Logbook.answer("the queue is empty") }
+  for index, target in targets {
+    Logbook.answer("{index + 1}. {target.name} for {time.format_duration(target.duration)}")
+  }
+}
+
+// Ends the logbook, once the pilot has finished.
+pub fn sign_off() {
+  left = Desk.count()
+  if left > 0 {
+    Logbook.answer("{left.with_noun("target", "targets")} left in the queue")
+  }
+
+  Logbook.close()
+}
+
+// Reads commands and prints the logbook, until that's closed.
+pub fn run(site: Site) {
+  tasks.cancel_when(print_logbook, () => {
+    read_commands(site)
+
+    // The printing goes on after the input has ended.
+    _ = tasks.sleep(forever)
+  })
+}
+
+fn read_commands(site: Site) {
+  var line_number = 0
+  io.each_stdin_line(line => {
+    line_number += 1
+    command = commands.parse(line) catch mistake {
+      Logbook.complain("line {line_number}: {mistake.message}")
+      none
+    }
+
+    if command is some(given) { obey(site, given) }
+
+    // A flood of input mustn't keep the pilot from its telemetry.
+    _ = tasks.yield_now()
+  }) catch e {
+    if e.reason is not :canceled { Logbook.complain("the rest of the input can't be read: {e}") }
+  }
+
+  Desk.finish()
+}
+
+fn print_logbook() {
+  while not Logbook.is_finished() {
+    _ = logbook.written.wait_until(forever, () => Logbook.has_news())
+    io.write_stdout(Logbook.take_unshown().map(entry => "{entry.text()}\n").join(""))
+  }
+}
