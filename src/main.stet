@@ -8,11 +8,13 @@ import settings
 import sockets
 import system
 import tasks
+import terminal
 import time
 import ./console
 import ./desk { Desk, Orders }
 import ./logbook { Logbook, Pages }
 import ./pilot
+import ./prompt
 import ./protocol { Mount, Telemetry }
 import ./simulator { SimulatedMount }
 import ./site { Site }
@@ -64,11 +66,16 @@ fn observe(site: Site, start: Moment, speed: Speed) -> u8 {
   with Mount = SimulatedMount.new(site.park(), start, speed),
       Desk = Orders.new(),
       Logbook = Pages.new(Telemetry { time: start, position: site.park(), motion: :still }) {
-    (_, signal) = sockets.until_signal(
-      [:int, :term, :hup],
-      grace,
-      () => attend(site, speed, () => console.run(site)),
-    )
+    (_, signal) = if Terminal.is_terminal(:input) and Terminal.is_terminal(:output) {
+      terminal.in_place(grace, screen => attend(site, speed, () => prompt.run(site, screen)))
+    } else {
+      sockets.until_signal(
+        [:int, :term, :hup],
+        grace,
+        () => attend(site, speed, () => console.run(site)),
+      )
+    }
+
     if signal is some(received) { Signals.exit_with_signal(received) }
     if Logbook.is_clean() { 0 } else { 1 }
   }
@@ -84,6 +91,6 @@ fn main() -> u8 {
   site.check_park() catch unusable { return report_error(2, unusable.message) }
   start = options.start?.moment() else Clock.now()
   observe(site, start, options.speed) catch e {
-    report_error(3, "the output was lost, so the mount was parked: {e}")
+    report_error(3, "lost the console, and parked: {e}")
   }
 }

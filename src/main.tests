@@ -1,5 +1,6 @@
 // These tests run the real main on a simulated machine.
 import unix
+import extra/tui
 import server/scenarios { CommandResult, HostProcess, run_command, start_command, wait, write_file }
 
 const garden: [u8] = embed "../examples/garden.json"
@@ -109,5 +110,60 @@ test "a site that can't be used is refused" with scenarios {
     write_file("site.json", "\{\"longitude\": 0, \"wrap_limit_arcsec\": 9, {fields}}")
     result = run_command(evening)
     expect result.exit_code == 2 and result.stderr.contains(message)
+  })
+}
+
+fn screen(process: HostProcess) -> Text {
+  var pane = tui.Pane.new(80, 24, 0)
+  _ = pane.push(process.terminal_output().bytes)
+  pane.frame(0).text()
+}
+
+fn start_slewing_at_terminal() -> HostProcess {
+  process = start_command(evening, has_terminal: true)
+  wait(1s)
+  process.type_text("{andromeda}\r")
+  wait(5s)
+  expect screen(process).contains("slewing to M31: alt")
+  process
+}
+
+test "Esc cancels without Enter, and keeps what was being typed" with scenarios {
+  with_site(() => {
+    process = start_slewing_at_terminal()
+    process.type_text("lst\u{1b}[D\u{1b}[Di")
+    wait(1s)
+    expect not screen(process).contains("canceled")  // An arrow key begins with Esc too.
+
+    process.type_text("\u{1b}")
+    wait(300ms)
+    expect screen(process).contains("M31 canceled")
+
+    wait(30s)
+    expect screen(process).contains("slew 1 ended: parked")
+    expect screen(process).contains("[paused]") and screen(process).contains("> list")
+  })
+}
+
+test "Ctrl-C and SIGTERM park before they leave" with scenarios {
+  with_site(() => {
+    process = start_slewing_at_terminal()
+    uses_key = each(true, false)
+    if uses_key { process.type_text("\u{3}") } else { process.signal(:term) }
+    expect process.wait_for_exit(1m) == if uses_key { 0 } else { 143 }
+    expect screen(process).trim().ends_with("slew 1 ended: parked")
+  })
+}
+
+test "after Ctrl-D the queue goes on, and Esc still cancels" with scenarios {
+  with_site(() => {
+    process = start_slewing_at_terminal()
+    process.type_text("\u{4}")
+    expect process.wait_for_exit(1m) is none
+    expect screen(process).contains("tracking M31: alt")
+
+    process.type_text("\u{1b}")
+    expect process.wait_for_exit(1m) == 0
+    expect screen(process).trim().ends_with("parked")
   })
 }
