@@ -64,6 +64,13 @@ fn Pilot.observe(edit self, target: Target) {
     if wanted <= 0s { return Logbook.record(:observed(target.name)) }
 
     plan = planner.plan(@site, position, target.coordinates, now, wanted) catch refusal {
+      // Tracking can lead into a gap in the mask that only the trail leads out of.
+      if refusal == :no_clear_path and @would_parking_help(target) {
+        @park()
+        Logbook.record(:parked)
+        continue
+      }
+
       return Logbook.record(:refused(target.name, refusal))
     }
 
@@ -83,6 +90,21 @@ fn Pilot.observe(edit self, target: Target) {
     Logbook.record(:track_ended(target.name, plan.limit))
     if plan.limit == :horizon { return }
   }
+}
+
+fn Pilot.would_parking_help(self, target: Target) -> Bool {
+  if is_parked(@site, @link.latest) { return false }
+  _ = planner.plan(
+    @site,
+    @site.park(),
+    target.coordinates,
+    @link.latest.time,
+    target.duration,
+  ) catch _ {
+    return false
+  }
+
+  true
 }
 
 spec fn may_set_off(site: Site, course: Course, way_back: Path) -> Bool {

@@ -2,6 +2,7 @@
 import sim
 import ./axes { Axes }
 import ./desk { Orders }
+import ./horizon
 import ./logbook { Pages }
 import ./protocol { Mount }
 import ./samples { Place }
@@ -167,6 +168,18 @@ test "a track stops at the wrap limit when there's no other way to wind" {
     "a refused: it's past the cable wrap limit, whichever way the mount turns",
     "parked",
   ]
+}
+
+test "where the only way out is the way in, the next target is reached by way of park" {
+  // The first target tracks in behind a wide tree, and the cables don't reach the zenith.
+  mask: horizon.Mask =
+    List.filled_by(360, azimuth => if 285 <= azimuth <= 330 { 60.0 } else { 10.0 })
+  Mount.move_to(Site { ..Place.short_cables.site(), horizon: mask })
+  queue("a", 31.0, 30.0, 150m)
+  queue("b", -90.0, 70.0, 10s)
+  fly(poll_interval: 10s, () => {})
+  expect story()[2..]
+    == ["a is done", "parked", "slew to b, west", "ends tracking", "b is done", "parked"]
 }
 
 test "a cancel at any moment parks the mount, and holds the queue" (seconds: Seconds) {

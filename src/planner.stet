@@ -26,7 +26,7 @@ pub data Plan {
 pub table Refusal | message: Str {
   below_mask      | "it's below the horizon mask, or about to be"
   past_wrap_limit | "it's past the cable wrap limit, whichever way the mount turns"
-  no_clear_path   | "every path to it goes below the horizon mask"
+  no_clear_path   | "no path to it was found that stays above the horizon mask"
 }
 
 // The wraps within the limit that turn the polar axis to `angle`: the first in each direction from
