@@ -132,6 +132,9 @@ fn Pilot.set_off(edit self, course: Course, way_back: Path) -> Watch {
 fn Pilot.slew(edit self, departure: Departure, way_back: Path) -> Ending {
   proved require may_set_off(@site, departure.plan.course, way_back)
   claim if result is :parked(_) { is_parked(@site, @link.latest) }
+  claim if result is :tracking {
+    @link.latest.position == departure.plan.course.tracked_position(@link.latest.time)
+  }
 
   slew = Slew.begin(departure)
   var watch = @set_off(departure.plan.course, way_back)

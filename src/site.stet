@@ -127,5 +127,7 @@ pub fn Site.allows_wrap(self, wrap: Int) -> Bool {
 }
 
 pub fn Site.allows(self, position: Axes) -> Bool {
+  claim if result { position.wrap.abs() <= @wrap_limit_arcsec }
+
   @allows_wrap(position.wrap) and @is_clear(patch_of(position))
 }
