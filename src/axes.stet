@@ -62,11 +62,7 @@ pub fn Path.through(start: Axes, waypoints: [Axes]) -> Path {
   claim result.start() == start and result.end() == (waypoints.last() else start)
 
   var path = Path.at(start)
-  for index, waypoint in waypoints {
-    invariant path.start() == start and path.end() == (waypoints[..index].last() else start)
-
-    path.go_to(waypoint)
-  }
+  for waypoint in waypoints { path.go_to(waypoint) }
 
   path
 }
@@ -126,9 +122,6 @@ pub fn Path.back_from(self, point: Axes) -> Path? {
   var back = Path { legs: [Leg { from: point, to: @legs[reached].from }] }
   for i in reverse 0..reached {
     invariant back.start() == point and back.end() == @legs[i].from
-    invariant every passed: Axes {
-      if back.has(passed) { @has(passed) }
-    }
 
     back.add(Leg { from: @legs[i].to, to: @legs[i].from })
   }

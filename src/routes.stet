@@ -29,18 +29,14 @@ pub fn first_masked(site: Site, leg: Leg) -> Size? {
 
   var distance: Size = 0
   while distance <= leg.length() {
-    invariant every point: Axes {
-      if leg.has(point) and leg.from.distance_to(point) < distance {
-        site.is_clear(patch_of(point))
-      }
-    }
-
     here = leg.from.toward(leg.to, distance)
     if not site.is_clear(patch_of(here)) { return distance }
     step = min(
       distance_to_next_patch(here.wrap, leg.to.wrap),
       distance_to_next_patch(here.swing, leg.to.swing),
     )
+
+    // The step skips only positions that are in the patch that was just checked.
     prove every point: Axes {
       if leg.has(point) and distance <= leg.from.distance_to(point) < distance + step {
         patch_of(point) == patch_of(here)
@@ -58,7 +54,6 @@ fn is_leg_safe(site: Site, leg: Leg) -> Bool {
     if leg.has(point) { site.allows(point) }
   }
 
-  prove leg.has(leg.from) and leg.has(leg.to)
   site.allows_wrap(leg.from.wrap)
     and site.allows_wrap(leg.to.wrap)
     and first_masked(site, leg) is none
