@@ -167,3 +167,21 @@ test "after Ctrl-D the queue goes on, and Esc still cancels" with scenarios {
     expect screen(process).trim().ends_with("parked")
   })
 }
+
+test "resume, finish and quit" with scenarios {
+  with_site(() => {
+    process = start_command(evening)
+    process.type_text("help\ncancel\n{andromeda}\n")
+    wait(1m)
+    expect process.stdout().starts_with("add NAME RA DEC TIME")
+    expect last_lines(process.stdout(), 1) == ["queued M31; the queue is paused until you resume"]
+
+    process.type_text("resume\nfinish\n")
+    expect process.wait_for_exit(1m) is none
+    expect last_lines(process.stdout(), 1) == ["slew 1 ended: tracking M31"]
+
+    process.type_text("quit\n")
+    expect process.wait_for_exit(1m) == 0
+    expect last_lines(process.stdout(), 3) == ["M31 canceled", "parking", "parked"]
+  })
+}

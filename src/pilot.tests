@@ -328,3 +328,27 @@ test "any night keeps the rules" (place: Place, steps: Steps) {
 
   _ = story()
 }
+
+test "a cancel that comes before the slew has begun leaves the mount where it is" {
+  // The link opens, and the pilot takes the target. Then its next request has to be repeated.
+  queue("a", 30.0, 10.0, 1m)
+  Mount.exchange.answer_next(:ok("1 {dusk.ms()} 0,0 STILL"))
+  for _ in 0..2 { Mount.exchange.answer_next(:timed_out) }
+  fly(() => {
+    _ = tasks.sleep(100ms)
+    Desk.cancel()
+  })
+
+  expect story() == ["a canceled"]
+  expect not Mount.exchange.calls.any(call => call.args.line.contains("SLEW"))
+}
+
+test "a target that no path reaches is refused without a trip to park" {
+  Mount.move_to(Place.short_cables.site())
+  queue("behind the tree", 80.0, 20.0, 10s)
+  queue("a", -90.0, 70.0, 10s)
+  queue("behind the tree", 80.0, 20.0, 10s)
+  fly(() => {})
+  refusal = "behind the tree refused: no path to it was found that stays above the horizon mask"
+  expect story() == [refusal, "slew to a, west", "ends tracking", "a is done", refusal, "parked"]
+}

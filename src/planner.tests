@@ -90,3 +90,10 @@ test "a target that's a degree above the mask can be reached from park" {
     }
   }
 }
+
+test "a target just short of the wrap limit is met a whole turn back, where there's room to track" {
+  site = Place.twisted_cables.site()
+  from = Axes { wrap: 720_000, swing: -40 * 3600 }
+  found = plan(site, from, target_at(site, evening, -40.03, 50.0), evening, 1s)
+  expect found.course.approach.end().wrap < -570_000
+}
