@@ -12,3 +12,19 @@
 3. After a flip, or any other slew, the telescope is on the side of the pier that the target's hour angle calls for.
 4. Every slew ends exactly once, tracking its target or parked.
 5. When I cancel, the mount parks, wherever it has got to, and stays there until I say so.
+
+## Other rules
+- Coordinates are taken as being of the date. There's no precession, nutation or refraction, and the Sun isn't avoided.
+- Only the polar axis winds the cables. Each axis slews at 4° a second, and every session starts at park.
+- The mask is checked with a margin of 0.1°, which covers the positions between samples. So a target up to 0.2° from the mask may be refused.
+- A slew takes the shortest clear route of a few: direct, by the pole, or over the zenith. If none is clear but one is from park, the mount parks first. A target in a gap of the mask that's only a degree or so wide may be refused.
+- The mount turns the shorter way, unless the cables forbid it or would end the track before the target's time is up. If a track does reach the wrap limit, a fresh slew unwinds the cables, or else the target is refused.
+- A flip falls due at the meridian, with no tracking past it. A target that would cross within 10 s of the mount's arrival is met just after it has. One that would reach the mask or the wrap limit that soon is refused.
+- A target's time runs from when it's first tracked, and includes its flips.
+- A refused target, or one that has set, is dropped and the queue goes on. Nothing waits for a target to rise. The mount parks when the queue is empty.
+- A cancel while tracking parks too, and the canceled target isn't queued again. Nothing interrupts parking.
+- A mount that stalls, leaves its path or loses its target is treated as a cancel. One that arrives after its track is over parks, and the target is tried again.
+- If the input ends while the queue is paused, the program leaves and says how many targets were left.
+- Unless both input and output are a terminal, there's no Esc key, and `cancel` does its job.
+- After a signal, the mount has 15 minutes to park. A second SIGINT ends the program at once.
+- Times are shown in UTC.
