@@ -19,7 +19,7 @@ awk 'BEGIN {
   print "]}"
 }' > site.json
 
-echo 'add Pleiades 03:47:24 +24:07:00 1h' | observe --speed 3600 > out
+echo 'add Pleiades 03:47:24 +24:07:00 90m' | observe --speed 1000 > out
 expect_line 'flip now, pier east'
 expect_line 'Pleiades is done'
 
