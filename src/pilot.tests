@@ -170,7 +170,7 @@ test "a track stops at the wrap limit when there's no other way to wind" {
   ]
 }
 
-test "where the only way out is the way in, the next target is reached by way of park" {
+test "from behind a tree, the next target is reached by a detour" {
   // The first target tracks in behind a wide tree, and the cables don't reach the zenith.
   mask: horizon.Mask =
     List.filled_by(360, azimuth => if 285 <= azimuth <= 330 { 60.0 } else { 10.0 })
@@ -178,6 +178,20 @@ test "where the only way out is the way in, the next target is reached by way of
   queue("a", 31.0, 30.0, 150m)
   queue("b", -90.0, 70.0, 10s)
   fly(poll_interval: 10s, () => {})
+  expect story()[2..] == ["a is done", "flip to b, west", "ends tracking", "b is done", "parked"]
+}
+
+test "where the only way out is the way in, the next target is reached by way of park" {
+  // The first target tracks to the very edge of a slit, too close to its wall to climb out.
+  mask: horizon.Mask = List.filled_by(360, azimuth => match azimuth {
+    180..=219 | 222..=260 => 60.0
+    else => 10.0
+  })
+
+  Mount.move_to(Site { ..Place.open_field.site(), horizon: mask })
+  queue("a", 34.4, -2.0, 195s)
+  queue("b", -90.0, 70.0, 10s)
+  fly(() => {})
   expect story()[2..]
     == ["a is done", "parked", "slew to b, west", "ends tracking", "b is done", "parked"]
 }
@@ -249,7 +263,7 @@ test "a stall while tracking parks the mount, even if it stalls again on the way
 
 test "a mount that has strayed to where no route is clear is held, and its slew stays open" {
   // The tree is between this place and the pole, and the cables don't reach round it.
-  Mount.move_to(Place.short_cables.site())
+  Mount.move_to(Place.tall_tree.site())
   queue("a", 80.0, 85.0, 5m)
   fly(() => {
     _ = tasks.sleep(4s)
@@ -344,7 +358,7 @@ test "a cancel that comes before the slew has begun leaves the mount where it is
 }
 
 test "a target that no path reaches is refused without a trip to park" {
-  Mount.move_to(Place.short_cables.site())
+  Mount.move_to(Place.tall_tree.site())
   queue("behind the tree", 80.0, 20.0, 10s)
   queue("a", -90.0, 70.0, 10s)
   queue("behind the tree", 80.0, 20.0, 10s)

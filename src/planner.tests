@@ -50,7 +50,7 @@ test "each refusal" {
   expect plan_at(:open_field, 89.7, 0.0) fails :below_mask
   expect plan_at(:garden, 90.0, 50.0) fails :below_mask
   expect plan_at(:short_cables, 10.0, 30.0) fails :past_wrap_limit
-  expect plan_at(:short_cables, 80.0, 20.0) fails :no_clear_path
+  expect plan_at(:tall_tree, 80.0, 20.0) fails :no_clear_path
 }
 
 type HourAngleDegrees = Int where -180 <= it <= 180
@@ -96,4 +96,24 @@ test "a target just short of the wrap limit is met a whole turn back, where ther
   from = Axes { wrap: 720_000, swing: -40 * 3600 }
   found = plan(site, from, target_at(site, evening, -40.03, 50.0), evening, 1s)
   expect found.course.approach.end().wrap < -570_000
+}
+
+test "a target that no usual route reaches is reached by a detour" {
+  site = Site {
+    latitude: 32.0,
+    longitude: 0.0,
+    wrap_limit_arcsec: 648_000,
+    wrap_at_park_arcsec: -400_000,
+    horizon: List.filled_by(36, sector => if 30 <= sector <= 32 { 55.0 } else { 10.0 }),
+  }
+
+  // 00:28 +02:00 at 2027-01-07T20:00:00Z, when it's 42 degrees up in open sky.
+  target = Coordinates { right_ascension: 25_200, declination: 7200 }
+  found = plan(site, site.park(), target, Moment.from_seconds(1_799_352_000), 1m)
+  expect found.side == :east and stays_within_limits(site, found.course.approach)
+
+  expect stays_within_limits(
+    Place.short_cables.site(),
+    plan_at(:short_cables, 80.0, 20.0).course.approach,
+  )
 }

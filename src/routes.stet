@@ -1,5 +1,6 @@
 // Checks paths against the site's limits, and finds ones that pass.
 import ./axes { Axes, Leg, Path }
+import ./detour
 import ./site { Site, patch_of, patch_size }
 
 // Every position on the path, to the arcsecond, is within the wrap limit and in a clear patch.
@@ -49,7 +50,7 @@ pub fn first_masked(site: Site, leg: Leg) -> Size? {
   none
 }
 
-fn is_leg_safe(site: Site, leg: Leg) -> Bool {
+pub fn is_leg_safe(site: Site, leg: Leg) -> Bool {
   claim result == every point: Axes {
     if leg.has(point) { site.allows(point) }
   }
@@ -82,8 +83,8 @@ fn candidates(site: Site, from: Axes, to: Axes) -> List<List<Axes>> {
   ]
 }
 
-// The shortest of a few usual routes that's safe. It may miss a way through an intricate mask.
-pub fn find(site: Site, from: Axes, to: Axes) -> Path? {
+// The shortest of a few usual routes that's safe.
+fn usual_route(site: Site, from: Axes, to: Axes) -> Path? {
   claim if result is some(path) {
     path.start() == from and path.end() == to and is_safe(site, path)
   }
@@ -92,8 +93,17 @@ pub fn find(site: Site, from: Axes, to: Axes) -> Path? {
   paths.sorted_by(path => path.length()).first_where(path => passes_check(site, path))
 }
 
+// A usual route, or else a detour. It may miss a way that's narrower than the detours' grid.
+pub fn find(site: Site, from: Axes, to: Axes) -> Path? {
+  claim if result is some(path) {
+    path.start() == from and path.end() == to and is_safe(site, path)
+  }
+
+  usual_route(site, from, to) else detour.find(site, from, to)
+}
+
 // A way to park from `here`. `trail` is the way that the mount came from park, and is retraced if
-// no usual route is clear.
+// no usual route is clear. Only a mount that has strayed from it has to wait for a detour.
 pub fn way_to_park(site: Site, trail: Path, here: Axes) -> Path? {
   claim if result is some(path) {
     path.start() == here and path.end() == site.park() and is_safe(site, path)
@@ -104,7 +114,7 @@ pub fn way_to_park(site: Site, trail: Path, here: Axes) -> Path? {
     result is not none
   }
 
-  if find(site, here, site.park()) is some(path) { return path }
-  back = try trail.back_from(here)
+  if usual_route(site, here, site.park()) is some(path) { return path }
+  back = trail.back_from(here) else return detour.find(site, here, site.park())
   if back.end() == site.park() and passes_check(site, back) { back } else { none }
 }

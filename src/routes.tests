@@ -1,3 +1,4 @@
+import ./horizon
 import ./samples { Place, stays_within_limits }
 
 fn degrees(wrap: Int, swing: Int) -> Axes { Axes { wrap: wrap * 3600, swing: swing * 3600 } }
@@ -37,11 +38,27 @@ test "where no usual route is clear, the way to park retraces the trail" {
   site = Place.short_cables.site()
   trail = Path.through(site.park(), [degrees(-60, 0), degrees(-60, 70), degrees(-10, 70)])
   expect passes_check(site, trail)
-  expect find(site, trail.end(), site.park()) is none
+  expect usual_route(site, trail.end(), site.park()) is none
 
   back = way_to_park(site, trail, trail.end()) else panic("the trail is clear")
   expect back.length() == trail.length() and stays_within_limits(site, back)
-  expect way_to_park(site, trail, degrees(-10, 71)) is none
+}
+
+test "off the trail, the way to park is a detour, if there is one" {
+  (site, strayed) = (Place.short_cables.site(), degrees(-10, 71))
+  trail = Path.at(site.park())
+  expect way_to_park(site, trail, strayed) is some(back) and stays_within_limits(site, back)
+  expect way_to_park(Place.tall_tree.site(), trail, strayed) is none
+}
+
+test "a detour can squeeze between a tree and the wrap limit, off the grid's even degrees" {
+  // Between the pole and the goal, the tree ends between 58.5 and 59 degrees of wrap.
+  mask: horizon.Mask =
+    List.filled_by(360, azimuth => if 305 <= azimuth <= 324 { 67.67 } else { 10.0 })
+  site = Site { ..Place.open_field.site(), horizon: mask }
+  expect find(Site { ..site, wrap_limit_arcsec: 212_400 }, site.park(), degrees(-10, 70))
+    is not none
+  expect find(Site { ..site, wrap_limit_arcsec: 210_600 }, site.park(), degrees(-10, 70)) is none
 }
 
 type WrapDegrees = Int where -100 <= it <= 100

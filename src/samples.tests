@@ -5,15 +5,22 @@ import ./site { Site }
 import ./sky { Coordinates }
 
 // 10 degrees all round, with a tree in the north-west and a roof in the south-east.
-fn garden_mask() -> Mask {
+fn garden_mask(tree_height: F64 = 55.0) -> Mask {
   List.filled_by(360, azimuth => match azimuth {
     120..=149 => 30.0
-    305..=324 => 55.0
+    305..=324 => tree_height
     else => 10.0
   })
 }
 
-pub type Place = open_field | garden | southern_garden | tropics | twisted_cables | short_cables
+pub type Place =
+  | open_field
+  | garden
+  | southern_garden
+  | tropics
+  | twisted_cables
+  | short_cables
+  | tall_tree
 
 pub fn Place.site(self) -> Site {
   field = Site { latitude: 50.0, longitude: 0.0, wrap_limit_arcsec: 648_000, horizon: [0.0] }
@@ -27,6 +34,9 @@ pub fn Place.site(self) -> Site {
     // The cables end 50 degrees after park, and allow 350 before it.
     :twisted_cables => Site { ..garden, wrap_limit_arcsec: 720_000, wrap_at_park_arcsec: 540_000 }
     :short_cables => Site { ..garden, wrap_limit_arcsec: 216_000 }
+
+    // The cables don't reach round this tree, so no path leads behind it.
+    :tall_tree => Site { ..garden, wrap_limit_arcsec: 216_000, horizon: garden_mask(80.0) }
   }
 }
 
