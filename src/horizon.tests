@@ -19,3 +19,12 @@ test "near the zenith, a small circle reaches every azimuth" {
   expect not Direction { altitude: 89.5, azimuth: 225.0 }.clears(spike, 1.0)
   expect Direction { altitude: 88.0, azimuth: 225.0 }.clears(spike, 1.0)
 }
+
+test "a circle that only just misses the zenith can be checked" {
+  for radius in [0.1, 1.0, 5.0] {
+    for nudge in 0..100 {
+      altitude = F64.from_bits((90.0 - radius).bits() - u64(nudge))
+      expect Direction { altitude, azimuth: 0.0 }.clears([0.0], radius)
+    }
+  }
+}

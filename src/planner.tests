@@ -1,3 +1,4 @@
+import random
 import ./axes { Path }
 import ./horizon
 import ./samples { Place, pointing_error, stays_within_limits, target_at }
@@ -116,4 +117,33 @@ test "a target that no usual route reaches is reached by a detour" {
     Place.short_cables.site(),
     plan_at(:short_cables, 80.0, 20.0).course.approach,
   )
+}
+
+test "at any site, a target that's within easy reach isn't refused, wherever the mount starts" (
+  seed: u32,
+) {
+  set_time_limit(120s)
+  var rng = random.new(seed)
+  site = samples.random_site(edit rng)
+  positions = samples.within_easy_reach(site)
+
+  // A target is only met with the counterweight down.
+  goals = positions.filter(goal => {
+    (goal.wrap - site.wrap_at_park_arcsec).abs() <= 88 * 3600
+      and goal.wrap < site.wrap_limit_arcsec - 3600
+      and goal.swing != 0
+  })
+
+  for goal in rng.sample(goals, 4) {
+    from = positions[rng.below(positions.size)]
+    (hour_angle, declination) = samples.place_in_sky(site, goal)
+    target = target_at(site, evening, hour_angle, declination)
+    found = plan(site, from, target, evening, 1m)
+    expect stays_within_limits(site, found.course.approach)
+    expect pointing_error(site, found.course.approach.end(), target, found.starts) < 3.0
+
+    // The mount is in time, and isn't kept waiting long.
+    arrives = evening + slew_time(found.course.approach.length())
+    expect arrives < found.starts < arrives + 3m
+  }
 }

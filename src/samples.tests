@@ -1,6 +1,7 @@
 // Sites for the tests, and a model of the sky that shares no code with the program.
+import random { Rng }
 import ./axes { Axes, Path }
-import ./horizon { Mask }
+import ./horizon { Direction, Mask }
 import ./site { Site }
 import ./sky { Coordinates }
 
@@ -94,4 +95,49 @@ pub fn pointing_error(site: Site, position: Axes, target: Coordinates, time: Mom
   behind = (sidereal - F64(target.right_ascension) / 3600.0 - hour_angle).to_radians()
   across = 2.0 * (behind / 2.0).sin() * declination.to_radians().cos()
   (across.to_degrees() * 3600.0).hypot(declination * 3600.0 - F64(target.declination))
+}
+
+// A site at any latitude, with cables of any length and a few trees, whose pole is in view.
+pub fn random_site(edit rng: Rng) -> Site {
+  loop {
+    var mask: Mask = List.filled(36, F64(rng.between(-5, 15)))
+    for _ in 0..rng.between(1, 4) {
+      (first, height) = (rng.below(36), F64(rng.between(30, 70)))
+      for sector in first..first + rng.between(1, 5) { mask[sector % 36] = height }
+    }
+
+    limit = rng.between(40 * 3600, 200 * 3600)
+    site = Site {
+      latitude: F64(rng.between(-90, 90)),
+      longitude: F64(rng.between(-180, 180)),
+      wrap_limit_arcsec: limit,
+      wrap_at_park_arcsec: rng.between(-limit, limit),
+      horizon: mask,
+    }
+
+    if site.latitude.abs() > max(max(mask[0], mask[35]), max(mask[17], mask[18])) + 6.0 {
+      return site
+    }
+  }
+}
+
+// The positions, 4 degrees apart, that can be reached from park while staying 5 degrees from the
+// mask and 1 from the wrap limit.
+pub fn within_easy_reach(site: Site) -> List<Axes> {
+  step = 4 * 3600
+  var found = List<Axes>(), pending: List<Axes> = [site.park()], seen = Set.of([site.park()])
+  while pending.pop() is some(here) {
+    found.push(here)
+    for (wrap, swing) in [(step, 0), (-step, 0), (0, step), (0, -step)] {
+      if (here.wrap + wrap).abs() > site.wrap_limit_arcsec - 3600 { continue }
+      next = Axes { wrap: here.wrap + wrap, swing: (here.swing + swing).clamp(-648_000, 648_000) }
+      if seen.has(next) { continue }
+      seen.add(next)
+      (hour_angle, declination) = place_in_sky(site, next)
+      (altitude, azimuth) = altitude_and_azimuth(site, hour_angle, declination)
+      if (Direction { altitude, azimuth }).clears(site.horizon, 5.0) { pending.push(next) }
+    }
+  }
+
+  found
 }

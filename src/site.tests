@@ -1,3 +1,4 @@
+import random
 import ./samples { Place }
 
 type OneTurn = Int where -sky.half_turn <= it <= sky.half_turn
@@ -61,4 +62,23 @@ test "the park position has to be within both limits" {
   expect site.check_park() succeeds
   expect Site { ..site, latitude: 9.0 }.check_park() fails :park_below_mask
   expect Site { ..site, wrap_at_park_arcsec: -648_001 }.check_park() fails :park_past_wrap_limit
+}
+
+test "at any site, a position that's allowed is above the mask by the textbook" (seed: u32) {
+  var rng = random.new(seed)
+  site = samples.random_site(edit rng)
+  limit = site.wrap_limit_arcsec
+
+  // Mistakes would be at the edge, so this looks closely at where a swing from the pole meets it.
+  for _ in 0..8 {
+    var position = Axes { wrap: rng.between(-limit, limit), swing: 0 }
+    step = if rng.chance(0.5) { patch_size } else { -patch_size }
+    while position.swing.abs() < 179 * degree and site.allows(position) { position.swing += step }
+    for wrap in -400..=400 by 100 {
+      for swing in -400..=400 by 100 {
+        near = Axes { wrap: position.wrap + wrap, swing: position.swing + swing }
+        if site.allows(near) { expect samples.is_within_limits(site, near) }
+      }
+    }
+  }
 }
