@@ -99,6 +99,9 @@ pub fn find(site: Site, from: Axes, to: Axes) -> Path? {
     path.start() == from and path.end() == to and is_safe(site, path)
   }
 
+  claim if detour.exists(site, from, to) { result is not none }
+  claim terminates
+
   usual_route(site, from, to) else detour.find(site, from, to)
 }
 
@@ -113,6 +116,9 @@ pub fn way_to_park(site: Site, trail: Path, here: Axes) -> Path? {
   claim if trail.start() == site.park() and is_safe(site, trail) and trail.has(here) {
     result is not none
   }
+
+  claim if not trail.has(here) and detour.exists(site, here, site.park()) { result is not none }
+  claim terminates
 
   if usual_route(site, here, site.park()) is some(path) { return path }
   back = trail.back_from(here) else return detour.find(site, here, site.park())
