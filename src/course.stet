@@ -41,3 +41,8 @@ pub fn Course.tracked_position(self, time: Moment) -> Axes {
   turned = sky.sidereal_time(time) - sky.sidereal_time(track.starts)
   @approach.end().toward(@end(), max(turned, 0))
 }
+
+// Whether the target has got to the track by this time, and the mount hasn't got to its end.
+pub fn Course.is_tracking_at(self, time: Moment) -> Bool {
+  @track is some(track) and track.starts <= time and @tracked_position(time) != @end()
+}

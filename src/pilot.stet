@@ -53,6 +53,14 @@ fn Pilot.take_turn(edit self) -> Bool {
 
 // Slews to the target and tracks it until its time is up. Each flip on the way is a fresh slew.
 fn Pilot.observe(edit self, target: Target) {
+  claim before Link.slew(_, _, course) {
+    course.track is none or planner.keeps_sign_rule(old @site, target.coordinates, course)
+  }
+
+  claim before Slew.end_tracking(_, report) {
+    planner.points_at(old @site, report.position, target.coordinates, report.time)
+  }
+
   // The target's time starts when it's first tracked.
   var until: Moment? = none
   loop {
@@ -132,6 +140,11 @@ fn Pilot.set_off(edit self, course: Course, way_back: Path) -> Watch {
 fn Pilot.slew(edit self, departure: Departure, way_back: Path) -> Ending {
   proved require may_set_off(@site, departure.plan.course, way_back)
   claim if result is :parked(_) { is_parked(@site, @link.latest) }
+  claim before Slew.end_tracking(_, report) {
+    departure.plan.course.is_tracking_at(report.time)
+      and report.position == departure.plan.course.tracked_position(report.time)
+  }
+
   claim if result is :tracking {
     @link.latest.position == departure.plan.course.tracked_position(@link.latest.time)
   }

@@ -77,24 +77,62 @@ fn track_end(site: Site, goal: Axes, hour_angle: SignedAngle) -> (Axes, Limit) {
   (furthest, if furthest.wrap == flip_wrap { :meridian } else { :cables })
 }
 
-// Whether the plan keeps to the sign rule from the moment that it meets the target until its track
-// ends. Then the counterweight never rises above level while the mount tracks.
-pub spec fn keeps_sign_rule(site: Site, target: Coordinates, plan: Plan) -> Bool {
+// Whether the telescope points at the target at this time, from the side of the pier that the sign
+// rule gives. The counterweight is then no higher than level.
+pub spec fn points_at(site: Site, position: Axes, target: Coordinates, time: Moment) -> Bool {
+  hour_angle = site.hour_angle(target, time)
+  from_park = position.wrap - site.wrap_at_park_arcsec
+  toward_pole = if site.latitude < 0.0 { -target.declination } else { target.declination }
+  if hour_angle < 0 {
+    position.swing == toward_pole - quarter_turn
+      and (from_park - quarter_turn - hour_angle) % turn == 0
+  } else {
+    position.swing == quarter_turn - toward_pole
+      and (from_park + quarter_turn - hour_angle) % turn == 0
+  }
+}
+
+// Whether the course has a track that starts on the target, and stops by the time that the sign
+// rule changes.
+pub spec fn keeps_sign_rule(site: Site, target: Coordinates, course: Course) -> Bool {
+  track = course.track else return false
+  hour_angle = site.hour_angle(target, track.starts)
+  tracked = track.last_wrap - course.approach.end().wrap
+  points_at(site, course.approach.end(), target, track.starts)
+    and tracked > 0
+    and hour_angle + tracked <= if hour_angle < 0 { 0 } else { half_turn }
+}
+
+// At no moment of such a track is the telescope off its target, or on the wrong side of the pier.
+pub proof fn stays_on_target(site: Site, target: Coordinates, course: Course, time: Moment) {
+  about keeps_sign_rule(site, target, course), course.is_tracking_at(time)
+
+  require keeps_sign_rule(site, target, course), course.is_tracking_at(time)
+
+  claim points_at(site, course.tracked_position(time), target, time)
+
+  if course.track is some(track) {
+    sky.never_turns_back(track.starts, time)
+    turned = sky.sidereal_time(time) - sky.sidereal_time(track.starts)
+    prove course.tracked_position(time).wrap == course.approach.end().wrap + turned
+    prove course.approach.end().wrap + turned < track.last_wrap
+    prove site.hour_angle(target, time) == site.hour_angle(target, track.starts) + turned
+  }
+}
+
+// Whether what the plan tells the observer is true of its course. So a track is never cut short
+// without cause.
+spec fn describes_course(site: Site, target: Coordinates, plan: Plan) -> Bool {
+  (from, end) = (plan.course.approach.start(), plan.course.end())
   hour_angle = site.hour_angle(target, plan.starts)
-  goal = plan.course.approach.end()
-  tracked = plan.course.end().wrap - goal.wrap
-  from_park = goal.wrap - site.wrap_at_park_arcsec
-  tracked >= 0
-    and if hour_angle < 0 {
-      plan.side == :west
-        and goal.swing <= 0
-        and (from_park - quarter_turn - hour_angle) % turn == 0
-        and hour_angle + tracked <= 0
-    } else {
-      plan.side == :east
-        and goal.swing >= 0
-        and (from_park + quarter_turn - hour_angle) % turn == 0
-        and hour_angle + tracked <= half_turn
+  plan.course.track?.starts == plan.starts
+    and (plan.side == :west) == (hour_angle < 0)
+    and plan.flips_now == if hour_angle < 0 { from.swing > 0 } else { from.swing < 0 }
+    and match plan.limit {
+      :meridian => (hour_angle + end.wrap - plan.course.approach.end().wrap) % half_turn == 0
+      :cables => end.wrap == site.wrap_limit_arcsec
+      :horizon => end.wrap < site.wrap_limit_arcsec
+        and not site.is_clear(patch_of(Axes { ..end, wrap: end.wrap + 1 }))
     }
 }
 
@@ -102,7 +140,8 @@ spec fn is_sound(site: Site, from: Axes, target: Coordinates, plan: Plan) -> Boo
   opaque
   plan.course.approach.start() == from
     and plan.course.is_safe(site)
-    and keeps_sign_rule(site, target, plan)
+    and keeps_sign_rule(site, target, plan.course)
+    and describes_course(site, target, plan)
 }
 
 // Plans to meet the target at `starts`, with the polar axis wound to `wrap`.
@@ -175,7 +214,8 @@ fn Plan.cost(self, wanted: Duration) -> (Bool, Int) {
 pub fn plan(site: Site, from: Axes, target: Coordinates, now: Moment, wanted: Duration) -> Plan {
   claim if succeeds { result.course.approach.start() == from }
   claim if succeeds { result.course.is_safe(site) }
-  claim if succeeds { keeps_sign_rule(site, target, result) }
+  claim if succeeds { keeps_sign_rule(site, target, result.course) }
+  claim if succeeds { describes_course(site, target, result) }
 
   // Each round allows at least `lead_time` more than the last, and no route is endless.
   var allowed = lead_time

@@ -42,7 +42,9 @@ fn arcseconds(degrees: F64) -> Int {
 }
 
 pub fn Site.hour_angle(self, target: sky.Coordinates, time: Moment) -> SignedAngle {
-  target.hour_angle(arcseconds(@longitude), time)
+  claim never panics
+
+  target.hour_angle(sky.signed(arcseconds(@longitude)), time)
 }
 
 // The position that points at this place from the side of the pier that the sign rule gives. Its

@@ -41,6 +41,11 @@ pub fn sidereal_time(time: Moment) -> Int {
   sidereal_time_at_j2000 + (turned else panic("the sky turns less than 1\" a millisecond"))
 }
 
+pub proof fn never_turns_back(earlier: Moment, later: Moment) {
+  require earlier <= later
+  claim sidereal_time(earlier) <= sidereal_time(later)
+}
+
 // How long to wait for the sky to have turned by `angle`.
 pub fn time_to_turn(angle: Int) -> Duration {
   ms = angle.mul_div(sidereal_ms, sidereal_angle, :up) else panic("the angle is a few turns")
@@ -48,7 +53,7 @@ pub fn time_to_turn(angle: Int) -> Duration {
 }
 
 // How far west of the meridian this place is, as seen from `longitude`, which is positive east.
-pub fn Coordinates.hour_angle(self, longitude: Int, time: Moment) -> SignedAngle {
+pub fn Coordinates.hour_angle(self, longitude: SignedAngle, time: Moment) -> SignedAngle {
   signed(sidereal_time(time) + longitude - @right_ascension)
 }
 

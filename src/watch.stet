@@ -24,7 +24,9 @@ pub fn Watch.assess(edit self, report: Telemetry) -> Progress {
   claim @course == old @course
   claim (result == :faulty(:strayed)) == not @course.has(report.position)
   claim if result == :on_target {
-    report.motion == :tracking and report.position == @course.tracked_position(report.time)
+    report.motion == :tracking
+      and @course.is_tracking_at(report.time)
+      and report.position == @course.tracked_position(report.time)
   }
 
   if report.position != @last_moved.position { @last_moved = report }
@@ -35,7 +37,9 @@ pub fn Watch.assess(edit self, report: Telemetry) -> Progress {
     :slewing if report.time - @last_moved.time <= stall_time => :under_way
     :waiting if @course.track is some(track) and report.time < track.starts => :under_way
     :still | :slewing | :waiting => :faulty(:stalled)
-    :tracking if report.position == @course.tracked_position(report.time) => :on_target
+    :tracking
+      if @course.is_tracking_at(report.time)
+        and report.position == @course.tracked_position(report.time) => :on_target
     :tracking => :faulty(:off_target)
   }
 }

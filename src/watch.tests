@@ -28,6 +28,8 @@ test assessed {
   19, 0, 1000, :waiting    => :under_way
   20, 0, 1000, :waiting    => :faulty(:stalled)
   20, 0, 1000, :tracking   => :on_target
+  19, 0, 1000, :tracking   => :faulty(:off_target)
+  99, 500, 1000, :tracking => :faulty(:off_target)
   30, 0, 1000, :tracking   => :faulty(:off_target)
   99, 500, 1000, :still    => :at_end
   99, 501, 1000, :tracking => :faulty(:strayed)
