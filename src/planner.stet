@@ -1,12 +1,16 @@
 // Plans how to reach a target and how far it can be followed.
 import ./axes { Axes, Leg, Wrap }
 import ./course { Course, Track, slew_time }
+import ./detour
 import ./routes
 import ./site { Site, patch_of }
 import ./sky { Coordinates, Side, SignedAngle, half_turn, quarter_turn, turn }
 
 // The time that's allowed for a plan to reach the mount.
 const lead_time = 2s
+
+// No plan aims further ahead than this. On a longer route, the mount catches up with its target.
+const longest_slew = 5m
 
 // About 10 s of tracking. A shorter track could be over before the mount is seen on it.
 const shortest_track = 150
@@ -36,6 +40,19 @@ fn windings(site: Site, from: Wrap, angle: Int) -> List<Wrap> {
     wrap.abs() <= site.wrap_limit_arcsec and (wrap - angle) % turn == 0
   }
 
+  claim every wrap: Wrap {
+    if site.allows_wrap(wrap) and (wrap - angle) % turn == 0 and (wrap - from).abs() <= turn {
+      result.has(wrap)
+    }
+  }
+
+  // If any of them leaves room to track, one of these does.
+  claim every wrap: Wrap {
+    if site.allows_wrap(from) and site.allows_wrap(wrap) and (wrap - angle) % turn == 0 {
+      any near in result { near <= wrap or near <= from - turn }
+    }
+  }
+
   // If the cables can reach the angle at all, there's a way to turn.
   claim every wrap: Wrap {
     if site.allows_wrap(from) and site.allows_wrap(wrap) and (wrap - angle) % turn == 0 {
@@ -62,6 +79,13 @@ fn angle_to_flip(hour_angle: SignedAngle) -> Size {
 // The last position to which a target at `goal` can be followed, and what ends the track there.
 fn track_end(site: Site, goal: Axes, hour_angle: SignedAngle) -> (Axes, Limit) {
   proved require site.allows(goal)
+  claim match result.1 {
+    :meridian => result.0.wrap == goal.wrap + angle_to_flip(hour_angle)
+    :cables => result.0.wrap == site.wrap_limit_arcsec
+    :horizon => result.0.wrap < site.wrap_limit_arcsec
+      and not site.is_clear(patch_of(Axes { ..result.0, wrap: result.0.wrap + 1 }))
+  }
+
   claim result.0.swing == goal.swing
   claim 0 <= result.0.wrap - goal.wrap <= angle_to_flip(hour_angle)
   claim every point: Axes {
@@ -144,6 +168,61 @@ spec fn is_sound(site: Site, from: Axes, target: Coordinates, plan: Plan) -> Boo
     and describes_course(site, target, plan)
 }
 
+// Whether the cables let the mount stand at `goal`, and track from there for a moment.
+spec fn has_slack(site: Site, goal: Axes) -> Bool {
+  -site.wrap_limit_arcsec <= goal.wrap <= site.wrap_limit_arcsec - shortest_track
+}
+
+// Whether the mask hides `goal`, or will after a moment of tracking.
+spec fn is_hidden(site: Site, goal: Axes) -> Bool {
+  opaque
+  any point: Axes {
+    point.swing == goal.swing
+      and goal.wrap <= point.wrap <= goal.wrap + shortest_track
+      and not site.is_clear(patch_of(point))
+  }
+}
+
+proof fn hidden_by(site: Site, goal: Axes, point: Axes) {
+  require point.swing == goal.swing, goal.wrap <= point.wrap <= goal.wrap + shortest_track
+  require not site.is_clear(patch_of(point))
+  claim is_hidden(site, goal)
+}
+
+// Whether this refusal is true of the target at this time.
+spec fn is_justified(
+  site: Site,
+  from: Axes,
+  target: Coordinates,
+  time: Moment,
+  refusal: Refusal,
+) -> Bool {
+  opaque
+  match refusal {
+    :below_mask => any goal: Axes {
+      points_at(site, goal, target, time) and is_hidden(site, goal)
+    }
+    :past_wrap_limit => every goal: Axes {
+      if points_at(site, goal, target, time) { not has_slack(site, goal) }
+    }
+    :no_clear_path => every goal: Axes {
+      if points_at(site, goal, target, time)
+          and (goal.wrap - from.wrap).abs() <= turn
+          and has_slack(site, goal) {
+        is_hidden(site, goal) or not detour.exists(site, from, goal)
+      }
+    }
+  }
+}
+
+spec fn rules_out(site: Site, from: Axes, goal: Axes, refusal: Refusal) -> Bool {
+  match refusal {
+    :below_mask => is_hidden(site, goal)
+    :past_wrap_limit => not has_slack(site, goal)
+    :no_clear_path => not detour.exists(site, from, goal)
+  }
+}
+
 // Plans to meet the target at `starts`, with the polar axis wound to `wrap`.
 fn plan_winding(site: Site, from: Axes, target: Coordinates, starts: Moment, wrap: Wrap) -> Plan {
   proved require (wrap - site.axes_for(site.hour_angle(target, starts), target.declination).0)
@@ -151,6 +230,10 @@ fn plan_winding(site: Site, from: Axes, target: Coordinates, starts: Moment, wra
     == 0
   proved require site.allows_wrap(wrap)
   claim if succeeds { is_sound(site, from, target, result) }
+  claim if fails refusal {
+    swing = site.axes_for(site.hour_angle(target, starts), target.declination).1
+    rules_out(site, from, Axes { wrap, swing }, refusal)
+  }
 
   hour_angle = site.hour_angle(target, starts)
   goal = Axes { wrap, swing: site.axes_for(hour_angle, target.declination).1 }
@@ -159,7 +242,10 @@ fn plan_winding(site: Site, from: Axes, target: Coordinates, starts: Moment, wra
   (end, limit) = track_end(site, goal, hour_angle)
   if end.wrap - wrap < shortest_track {
     match limit {
-      :horizon => fail Refusal.below_mask
+      :horizon => {
+        proof hidden_by(site, goal, Axes { ..end, wrap: end.wrap + 1 })
+        fail Refusal.below_mask
+      }
       :cables => fail Refusal.past_wrap_limit
       :meridian => {}  // `past_imminent_flip` has ruled this out.
     }
@@ -183,14 +269,34 @@ fn plan_meeting(
   starts: Moment,
   wanted: Duration,
 ) -> Plan {
-  claim if succeeds { is_sound(site, from, target, result) }
+  claim if succeeds {
+    is_sound(site, from, target, result) and result.starts == starts
+  }
+
+  claim if fails refusal and site.allows_wrap(from.wrap) {
+    is_justified(site, from, target, starts, refusal)
+  }
 
   (angle, swing) = site.axes_for(site.hour_angle(target, starts), target.declination)
   if not site.is_clear(patch_of(Axes { wrap: angle, swing })) { fail Refusal.below_mask }
 
   var refusal = Refusal.past_wrap_limit, best: Plan? = none
-  for wrap in windings(site, from.wrap, angle) {
-    invariant if best is some(chosen) { is_sound(site, from, target, chosen) }
+  wraps = windings(site, from.wrap, angle)
+  for done, wrap in wraps {
+    invariant if best is some(chosen) {
+      is_sound(site, from, target, chosen) and chosen.starts == starts
+    }
+
+    invariant if best is none {
+      every tried in wraps[..done] {
+        goal = Axes { wrap: tried, swing }
+        not has_slack(site, goal)
+          or (refusal != :past_wrap_limit
+            and (is_hidden(site, goal) or not detour.exists(site, from, goal)))
+      }
+    }
+
+    invariant if refusal == :below_mask { is_justified(site, from, target, starts, refusal) }
 
     found = plan_winding(site, from, target, starts, wrap) catch reason {
       // The cables are only to blame if they rule out every winding.
@@ -199,6 +305,24 @@ fn plan_meeting(
     }
 
     if best is not some(other) or found.cost(wanted) < other.cost(wanted) { best = found }
+  }
+
+  prove every goal: Axes {
+    if points_at(site, goal, target, starts) {
+      goal.swing == swing and (goal.wrap - angle) % turn == 0
+    }
+  }
+
+  prove every goal: Axes {
+    if best is none
+        and points_at(site, goal, target, starts)
+        and (goal.wrap - from.wrap).abs() <= turn
+        and has_slack(site, goal) {
+      refusal != :past_wrap_limit and (is_hidden(site, goal) or not detour.exists(site, from, goal))
+    }
+  } by {
+    prove wraps.has(goal.wrap)
+    prove identical(goal, Axes { wrap: goal.wrap, swing })
   }
 
   best else fail refusal
@@ -217,18 +341,37 @@ pub fn plan(site: Site, from: Axes, target: Coordinates, now: Moment, wanted: Du
   claim if succeeds { keeps_sign_rule(site, target, result.course) }
   claim if succeeds { describes_course(site, target, result) }
 
-  // Each round allows at least `lead_time` more than the last, and no route is endless.
+  // The mount has time to get there.
+  claim if succeeds {
+    now + min(slew_time(result.course.approach.length()), 5m) <= result.starts <= now + 5m + 15s
+  }
+
+  // A target is only refused for a reason that's true at a time when the mount might have met it.
+  claim if fails refusal and site.allows_wrap(from.wrap) {
+    any time: Moment {
+      now <= time <= now + 5m + 15s and is_justified(site, from, target, time, refusal)
+    }
+  }
+
+  claim terminates
+
   var allowed = lead_time
   loop {
+    // Each round allows at least `lead_time` more than the last.
+    invariant lead_time <= allowed <= longest_slew + lead_time
+    decreases (longest_slew + lead_time - allowed).micros()
+
     starts = past_imminent_flip(site, target, now + allowed + lead_time)
     found = plan_meeting(site, from, target, starts, wanted)
-    allowed = slew_time(found.course.approach.length()) + lead_time
+    allowed = min(slew_time(found.course.approach.length()), longest_slew) + lead_time
     if now + allowed <= starts { return found }
   }
 }
 
 // A target that's about to cross the meridian is met just after it has, which saves a flip.
 fn past_imminent_flip(site: Site, target: Coordinates, time: Moment) -> Moment {
+  claim time <= result <= time + 10s
+
   left = angle_to_flip(site.hour_angle(target, time))
   if left < shortest_track { time + sky.time_to_turn(left) } else { time }
 }
