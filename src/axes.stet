@@ -1,4 +1,6 @@
 // Positions of the mount's two axes, and the paths between them. Angles are whole arcseconds.
+part proofs/axes
+
 import ./sky { Side, half_turn }
 
 // The bound is over 1,500 turns each way. It's only there to keep the arithmetic in range.
@@ -61,8 +63,24 @@ pub fn Path.at(point: Axes) -> Path {
 pub fn Path.through(start: Axes, waypoints: [Axes]) -> Path {
   claim result.start() == start and result.end() == (waypoints.last() else start)
 
+  // A path can be made again from its waypoints.
+  claim every original: Path {
+    if start == original.start() and waypoints == original.moves().map(leg => leg.to) {
+      result.moves() == original.moves()
+    }
+  }
+
   var path = Path.at(start)
-  for waypoint in waypoints { path.go_to(waypoint) }
+  for done, waypoint in waypoints {
+    invariant path.start() == start and path.end() == (waypoints[..done].last() else start)
+    invariant every original: Path {
+      if start == original.start() and waypoints == original.moves().map(leg => leg.to) {
+        path.moves() == original.moves()[..done]
+      }
+    }
+
+    path.go_to(waypoint)
+  }
 
   path
 }
@@ -72,9 +90,17 @@ pub fn Path.end(self) -> Axes { @legs[@legs.size - 1].to }
 pub fn Path.has(self, point: Axes) -> Bool { @legs.any(leg => leg.has(point)) }
 pub fn Path.length(self) -> Int { @legs.sum(leg => leg.length()) }
 
+// The legs that go somewhere.
+pub spec fn Path.moves(self) -> List<Leg> { @legs.filter(leg => leg.from != leg.to) }
+
 // Both axes turn together until one has arrived, and then the other goes on alone.
 fn Path.go_to(edit self, goal: Axes) {
   claim @start() == (old self).start() and @end() == goal
+  claim every leg: Leg {
+    if leg.from == (old self).end() and leg.to == goal and leg.from != leg.to {
+      @legs == old @legs + [leg]
+    }
+  }
 
   from = @end()
   corner = from.toward(goal, min((goal.wrap - from.wrap).abs(), (goal.swing - from.swing).abs()))

@@ -12,6 +12,8 @@
 // The mount only acts on a number that's higher than any before it, so a request is safe to repeat
 // and one that's overtaken does nothing. It ignores a SLEW unless it's still, at the first
 // position.
+part proofs/protocol
+
 import ./axes { Axes, Path, Swing, Wrap }
 import ./course { Course, Track }
 
@@ -24,32 +26,84 @@ pub data Request { number: Int, command: Command }
 
 // `waiting` is at the start of a track, before the target has got there. A mount that got there
 // late is `slewing` until it has caught up.
-pub type Motion = still | slewing | waiting | tracking
+pub table Motion | word: Str {
+  still          | "STILL"
+  slewing        | "SLEWING"
+  waiting        | "WAITING"
+  tracking       | "TRACKING"
+}
 
 pub data Telemetry { time: Moment, position: Axes, motion: Motion }
 pub data Reply { number: Int, telemetry: Telemetry }
 
 pub const error_reply = "ERROR"
 
-pub fn Request.line(self) -> Text {
-  match @command {
-    :status => "{@number} STATUS"
-    :stop => "{@number} STOP"
-    :slew(course) => "{@number} SLEW {course_words(course).join(" ")}"
+// The line leaves out legs of no length, and parts of a millisecond.
+pub spec fn is_same_course(heard: Course, sent: Course) -> Bool {
+  heard.approach.start() == sent.approach.start()
+    and heard.approach.moves() == sent.approach.moves()
+    and heard.track?.last_wrap == sent.track?.last_wrap
+    and heard.track?.starts.ms() == sent.track?.starts.ms()
+}
+
+pub spec fn is_same_request(heard: Request, sent: Request) -> Bool {
+  heard.number == sent.number and match sent.command {
+    :status => heard.command is :status
+    :stop => heard.command is :stop
+    :slew(course) => heard.command is :slew(found) and is_same_course(found, course)
   }
 }
 
-fn course_words(course: Course) -> List<Text> {
-  var words: List<Text> = [position_word(course.approach.start())]
-  for leg in course.approach.legs {
-    if leg.length() > 0 { words.push(position_word(leg.to)) }
+// The mount reads every request as it was meant.
+pub proof fn request_reads_back(sent: Request) {
+  claim parse_request(sent.line()) is some(heard) and is_same_request(heard, sent)
+}
+
+// The program reads every reply as it was meant, to the millisecond.
+pub proof fn reply_reads_back(sent: Reply) {
+  claim parse_reply(sent.line()) is some(heard)
+    and heard.number == sent.number
+    and heard.telemetry.time.ms() == sent.telemetry.time.ms()
+    and heard.telemetry.position == sent.telemetry.position
+    and heard.telemetry.motion == sent.telemetry.motion
+}
+
+pub fn Request.line(self) -> Text {
+  claim result.word_list() == spelled_request(self)
+
+  var words: List<Text> = ["{@number}"]
+  match @command {
+    :status => words.push("STATUS")
+    :stop => words.push("STOP")
+    :slew(course) => words += ["SLEW"] + course_words(course)
   }
 
-  if course.track is some(track) { words.push("TRACK {track.starts.ms()} {track.last_wrap}") }
+  prove words == spelled_request(self)
+  proof request_has_words(self)
+  proof joined_words_split(spelled_request(self))
+  words.join(" ")
+}
+
+fn course_words(course: Course) -> List<Text> {
+  claim result == spelled_course(course)
+
+  moves = course.approach.legs.filter(leg => leg.from != leg.to)
+  var words =
+    ([course.approach.start()] + moves.map(leg => leg.to)).map(position => position_word(position))
+  if course.track is some(track) {
+    words += ["TRACK", "{track.starts.ms()}", "{track.last_wrap}"]
+  }
+
   words
 }
 
 pub fn parse_request(line: Str) -> Request? {
+  claim every sent: Request {
+    if line.word_list() == spelled_request(sent) {
+      result is some(heard) and is_same_request(heard, sent)
+    }
+  }
+
   words = line.words().list()
   number = try (try words.first()).to_int()
   command: Command = match words[1..] {
@@ -63,6 +117,10 @@ pub fn parse_request(line: Str) -> Request? {
 }
 
 fn parse_course(words: [Str]) -> Course? {
+  claim every sent: Course {
+    if words == spelled_course(sent) { result is some(heard) and is_same_course(heard, sent) }
+  }
+
   track_at = words.find("TRACK") else words.size
   track: Track? = match words[track_at..] {
     [] => none
@@ -73,32 +131,72 @@ fn parse_course(words: [Str]) -> Course? {
     else => return none
   }
 
-  var positions = List<Axes>()
-  for word in words[..track_at] { positions.push(try parse_position(word)) }
+  positions = try parse_positions(words[..track_at])
   start = try positions.first()
   Course { approach: Path.through(start, positions[1..]), track }
 }
 
+fn parse_positions(words: [Str]) -> List<Axes>? {
+  claim every sent: List<Axes> {
+    if words == sent.map(position => spelled_position(position)) { result == some(sent) }
+  }
+
+  var positions = List<Axes>()
+  for done, word in words {
+    invariant every sent: List<Axes> {
+      if words == sent.map(position => spelled_position(position)) { positions == sent[..done] }
+    }
+
+    positions.push(try parse_position(word))
+  }
+
+  positions
+}
+
 pub fn Reply.line(self) -> Text {
+  claim result.word_list() == spelled_reply(self)
+
   Telemetry { time, position, motion } = @telemetry
-  "{@number} {time.ms()} {position_word(position)} {motion.name.upper_ascii()}"
+  words: List<Text> = ["{@number}", "{time.ms()}", position_word(position), motion.word]
+  prove words == spelled_reply(self)
+  proof reply_has_words(self)
+  proof joined_words_split(spelled_reply(self))
+  words.join(" ")
 }
 
 pub fn parse_reply(line: Str) -> Reply? {
+  claim every sent: Reply {
+    if line.word_list() == spelled_reply(sent) {
+      result is some(heard)
+        and heard.number == sent.number
+        and heard.telemetry.time.ms() == sent.telemetry.time.ms()
+        and heard.telemetry.position == sent.telemetry.position
+        and heard.telemetry.motion == sent.telemetry.motion
+    }
+  }
+
   [number, time, position, motion] = line.words().list() else return none
   Reply {
     number: try number.to_int(),
     telemetry: Telemetry {
       time: try parse_time(time),
       position: try parse_position(position),
-      motion: try Motion.from_name(motion.lower_ascii()),
+      motion: try Motion.all.first_where(known => known.word == motion),
     },
   }
 }
 
-fn position_word(position: Axes) -> Text { "{position.wrap},{position.swing}" }
+fn position_word(position: Axes) -> Text {
+  claim result == spelled_position(position)
+
+  "{position.wrap},{position.swing}"
+}
 
 fn parse_position(word: Str) -> Axes? {
+  claim every sent: Axes {
+    if word == spelled_position(sent) { result == sent }
+  }
+
   (wrap, swing) = word.cut(',')
   Axes { wrap: try Wrap.of(try wrap.to_int()), swing: try Swing.of(try (try swing).to_int()) }
 }
