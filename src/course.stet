@@ -26,6 +26,8 @@ pub fn Course.end(self) -> Axes {
 
 pub fn Course.tracked_leg(self) -> Leg { Leg { from: @approach.end(), to: @end() } }
 
+pub fn Course.length(self) -> Int { @approach.length() + @tracked_leg().length() }
+
 // Whether the mount passes this position, while it slews or while it tracks.
 pub fn Course.has(self, point: Axes) -> Bool { @approach.has(point) or @tracked_leg().has(point) }
 

@@ -2,7 +2,7 @@
 import tasks
 import ./course { Course }
 import ./logbook { Logbook }
-import ./protocol { Command, Mount, Request, Telemetry }
+import ./protocol { Command, Mount, Reply, Request, Telemetry }
 import ./site { Site }
 
 const retry_pause = 200ms
@@ -22,11 +22,22 @@ pub fn Link.stop(edit self) { @send(:stop) }
 // This is the only way to make the mount move.
 pub fn Link.slew(edit self, site: Site, course: Course) {
   proved require course.is_safe(site)
+  claim before Mount.exchange(line) {
+    if protocol.parse_request(line) returns parsed {
+      parsed is some(heard)
+        and heard.command is :slew(found)
+        and protocol.is_same_course(found, course)
+        and found.is_safe(site)
+    }
+  }
 
   @send(:slew(course))
 }
 
 fn Link.send(edit self, take command: Command) {
+  claim last ask(request) returned report and request.number == @sent and report == @latest
+  claim @sent > old @sent
+
   @sent += 1
   @latest = ask(Request { number: @sent, command })
 }
@@ -34,6 +45,14 @@ fn Link.send(edit self, take command: Command) {
 // Repeats the request until it's answered. There's nothing better to do meanwhile, since only the
 // mount can end a slew, and by itself it never leaves the course that it was last given.
 fn ask(request: Request) -> Telemetry {
+  claim before Mount.exchange(line) {
+    protocol.parse_request(line) is some(heard) and protocol.is_same_request(heard, request)
+  }
+
+  // The telemetry is the mount's own answer to this request, and not to an earlier one.
+  claim last Mount.exchange returned :ok(answer)
+    and protocol.parse_reply(answer) == Reply { number: request.number, telemetry: result }
+
   line = request.line()
   var tries = 0
   loop {

@@ -7,7 +7,7 @@ import ./events { Abort, Departure, Ending }
 import ./link { Link }
 import ./logbook { Logbook }
 import ./planner
-import ./protocol { Telemetry }
+import ./protocol { Mount, Telemetry }
 import ./routes { is_safe }
 import ./site { Site }
 import ./slew { Slew, is_parked }
@@ -21,6 +21,13 @@ type Pilot { site: Site, poll_interval: Duration, link: Link, trail: Path, slews
 // the mount where it was, so this ignores cancels. Ask it to stop with `Desk.quit`.
 pub fn run(site: Site, poll_interval: Duration) {
   require site.allows(site.park())
+
+  // Whatever course the mount reads from the line keeps to both limits.
+  claim before Mount.exchange(line) {
+    if protocol.parse_request(line) returns some(heard) and heard.command is :slew(course) {
+      course.is_safe(site)
+    }
+  }
 
   tasks.uncanceled(forever, () => {
     var pilot = Pilot { site, poll_interval, link: Link.open(), trail: Path.at(site.park()) }

@@ -46,6 +46,20 @@ pub spec fn is_same_course(heard: Course, sent: Course) -> Bool {
     and heard.track?.starts.ms() == sent.track?.starts.ms()
 }
 
+// So the mount passes the same positions, and tracks through them at the same times.
+pub proof fn same_course_moves_alike(heard: Course, sent: Course) {
+  about is_same_course(heard, sent)
+
+  require is_same_course(heard, sent)
+
+  claim heard.approach.end() == sent.approach.end() and heard.end() == sent.end()
+  claim every point: Axes { heard.has(point) == sent.has(point) }
+  claim every time: Moment { heard.tracked_position(time) == sent.tracked_position(time) }
+
+  axes.moves_make_path(heard.approach)
+  axes.moves_make_path(sent.approach)
+}
+
 pub spec fn is_same_request(heard: Request, sent: Request) -> Bool {
   heard.number == sent.number and match sent.command {
     :status => heard.command is :status

@@ -1,6 +1,6 @@
 // The simulated mount. It knows nothing of the site's limits, and goes wherever it's sent.
 import ./axes { Axes, Path }
-import ./course { Course, slew_distance }
+import ./course { Course, slew_distance, slew_time }
 import ./protocol { Mount, Reply, Request, Telemetry }
 
 // A mount at rest is on a course that goes nowhere.
@@ -13,6 +13,14 @@ pub fn Simulator.new(position: Axes, now: Moment) -> Simulator {
 }
 
 pub fn Simulator.telemetry(self, time: Moment) -> Telemetry {
+  claim @course.has(result.position) and result.time == time
+  claim if result.motion == :still { result.position == @course.end() }
+
+  // Every course leads to its track or to its end, in the time that it takes to slew along it.
+  claim if time - @began >= slew_time(@course.length()) + 1ms {
+    result.motion != :slewing and result.position == @course.tracked_position(time)
+  }
+
   traveled = slew_distance(time - @began)
   length = @course.approach.length()
   if traveled < length {
@@ -35,12 +43,35 @@ pub fn Simulator.telemetry(self, time: Moment) -> Telemetry {
 }
 
 pub fn Simulator.answer(edit self, line: Str, now: Moment) -> Text {
+  // The mount only goes where it was already going, or where this line sends it.
+  claim every point: Axes {
+    if @course.has(point) and not (old @course).has(point) {
+      protocol.parse_request(line) is some(request)
+        and request.command is :slew(course)
+        and course.has(point)
+    }
+  }
+
   request = protocol.parse_request(line) else return protocol.error_reply
   if request.number > @last_number { @obey(request, now) }
   Reply { number: request.number, telemetry: @telemetry(now) }.line()
 }
 
 fn Simulator.obey(edit self, request: Request, now: Moment) {
+  spec was = (old self).telemetry(now)
+
+  // The mount never jumps, and a stop holds it where it is.
+  claim if not identical(@course, old @course) { @course.approach.start() == was.position }
+  claim if request.command is :stop {
+    @course.track is none and every point: Axes { @course.has(point) == (point == was.position) }
+  }
+
+  claim if request.command is :slew(course)
+      and was.motion == :still
+      and was.position == course.approach.start() {
+    identical(@course, course) and @began == now
+  }
+
   @last_number = request.number
   before = @telemetry(now)
   match request.command {
