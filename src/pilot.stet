@@ -132,6 +132,7 @@ spec fn may_set_off(site: Site, course: Course, way_back: Path) -> Bool {
 // Starts the mount on a course. `way_back` leads to park from where that begins.
 fn Pilot.set_off(edit self, course: Course, way_back: Path) -> Watch {
   proved require may_set_off(@site, course, way_back)
+  claim result == Watch.new(course, @link.latest)
   claim every point: Axes {
     if course.has(point) { @trail.has(point) }
   }
@@ -157,30 +158,39 @@ fn Pilot.slew(edit self, departure: Departure, way_back: Path) -> Ending {
   }
 
   slew = Slew.begin(departure)
-  var watch = @set_off(departure.plan.course, way_back)
-  var reason = Abort.canceled
-  while not Desk.must_park() {
-    match watch.assess(@link.latest) {
-      :under_way => @poll_or_cancel()
-      :on_target => {
-        slew.end_tracking(@link.latest)
-        return :tracking
-      }
-      :at_end => {
-        reason = :missed
-        break
-      }
-      :faulty(fault) => {
-        reason = :fault(fault)
-        break
-      }
-    }
+  watch = @set_off(departure.plan.course, way_back)
+  some(reason) = @approach(watch) else {
+    slew.end_tracking(@link.latest)
+    return :tracking
   }
 
   @abort(departure.target, reason)
   @park()
   slew.end_parked(@site, @link.latest, reason)
   :parked(reason)
+}
+
+// Waits for the mount to be on its target. Returns the reason if it has to give up.
+fn Pilot.approach(edit self, take watch: Watch) -> Abort? {
+  claim if result is none {
+    @link.latest.motion == :tracking
+      and (old watch).course.is_tracking_at(@link.latest.time)
+      and @link.latest.position == (old watch).course.tracked_position(@link.latest.time)
+  }
+
+  // The first report after the deadline ends the wait, whatever it says.
+  claim before Link.poll(line) { line.latest.time <= (old watch).deadline }
+
+  while not Desk.must_park() {
+    match watch.assess(@link.latest) {
+      :under_way => @poll_or_cancel()
+      :on_target => return none
+      :at_end => return :missed
+      :faulty(fault) => return :fault(fault)
+    }
+  }
+
+  :canceled
 }
 
 // Follows the target until `end`, or until the track ends. Returns the reason if it has to give up.

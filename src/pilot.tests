@@ -10,12 +10,14 @@ import ./simulator { MountClock, Simulator }
 
 const dusk = Moment.from_seconds(1_800_000_000)
 
-// The simulator, with a record of where it has been since the request before last.
+// The simulator, with a record of where it has been since the request before last. Its motors take
+// `slowness` times as long as they should.
 shared type TestMount {
   site: Site,
   simulator: Simulator,
   clock: MountClock,
   passed: List<Telemetry>,
+  slowness: Int = 1,
 }
 
 fn TestMount.new(site: Site) -> TestMount {
@@ -32,6 +34,8 @@ fn TestMount.move_to(edit self, site: Site) {
   @passed = [@simulator.telemetry(dusk)]
 }
 
+fn TestMount.slow_down(edit self, slowness: Int) { @slowness = slowness }
+
 // Stops the mount dead, and shifts its declination axis by `swing`.
 fn TestMount.knock(edit self, swing: Int) {
   now = @clock.now()
@@ -41,7 +45,7 @@ fn TestMount.knock(edit self, swing: Int) {
 
 TestMount is Mount {
   fn exchange(edit self, line: Str) -> Mount.exchange {
-    now = @clock.now()
+    now = dusk + (@clock.now() - dusk) / @slowness
     @passed = [@latest()]
     while @latest().time < now {
       // Each step is 0.4 degrees of a slew, or 0.25 of a track.
@@ -49,9 +53,10 @@ TestMount is Mount {
       @passed.push(@simulator.telemetry(min(@latest().time + step, now)))
     }
 
-    reply = @simulator.answer(line, now)
+    var reply = protocol.parse_reply(@simulator.answer(line, now)) else panic("the line is valid")
+    reply.telemetry.time = @clock.now()
     @passed.push(@simulator.telemetry(now))
-    :ok(reply)
+    :ok(reply.line())
   }
 }
 
@@ -258,6 +263,17 @@ test "a stall while tracking parks the mount, even if it stalls again on the way
     "a aborted: the mount stalled; the queue is paused",
     "not parked yet: the mount stalled; still trying",
     "parked",
+  ]
+}
+
+test "a mount that keeps moving but is far too slow is parked, a stretch at a time" {
+  Mount.slow_down(20)
+  queue("a", 30.0, 10.0, 5m)
+  fly(() => {})
+  expect story()[1..] == [
+    "a aborted: the mount is moving too slowly; the queue is paused",
+    "not parked yet: the mount is moving too slowly; still trying",
+    "ends parked",
   ]
 }
 

@@ -1,5 +1,5 @@
 // Compares the mount's telemetry with the course that it was given.
-import ./course { Course }
+import ./course { Course, slew_time }
 import ./protocol { Telemetry }
 
 // How long a slewing mount may stand in one place.
@@ -8,20 +8,30 @@ const stall_time = 5s
 pub table Fault | message: Str {
   strayed       | "the mount left its planned path"
   stalled       | "the mount stalled"
+  overdue       | "the mount is moving too slowly"
   off_target    | "the mount lost the target"
 }
 
 pub type Progress = under_way | on_target | at_end | faulty(Fault)
 
-// `last_moved` is the first report from the position that the mount is in now.
-pub type Watch { pub readonly course: Course, last_moved: Telemetry }
+// `last_moved` is the first report from the position that the mount is in now. A mount that
+// creeps, or goes back and forth, never stalls, so it also has a `deadline`.
+pub type Watch { pub readonly course: Course, pub readonly deadline: Moment, last_moved: Telemetry }
+  claim if @course.track is some(track) { track.starts <= @deadline }
 
 pub fn Watch.new(take course: Course, first: Telemetry) -> Watch {
-  Watch { course, last_moved: first }
+  claim result.course == old course
+  claim result.deadline <= first.time + slew_time((old course).length()) * 2 + 5s
+    or result.deadline == (old course).track?.starts
+
+  due = first.time + slew_time(course.length()) * 2 + stall_time
+  Watch { deadline: max(due, course.track?.starts else due), course, last_moved: first }
 }
 
 pub fn Watch.assess(edit self, report: Telemetry) -> Progress {
-  claim @course == old @course
+  claim @course == old @course and @deadline == old @deadline
+  claim if result == :under_way { report.time <= @deadline }
+  claim if result == :at_end { report.motion == :still and report.position == @course.end() }
   claim (result == :faulty(:strayed)) == not @course.has(report.position)
   claim if result == :on_target {
     report.motion == :tracking
@@ -34,6 +44,7 @@ pub fn Watch.assess(edit self, report: Telemetry) -> Progress {
 
   match report.motion {
     :still if report.position == @course.end() => :at_end
+    :slewing if report.time > @deadline => :faulty(:overdue)
     :slewing if report.time - @last_moved.time <= stall_time => :under_way
     :waiting if @course.track is some(track) and report.time < track.starts => :under_way
     :still | :slewing | :waiting => :faulty(:stalled)

@@ -23,6 +23,8 @@ test assessed {
   5, 0, 0, :slewing        => :under_way
   6, 0, 0, :slewing        => :faulty(:stalled)
   6, 0, 1, :slewing        => :under_way
+  20, 0, 1, :slewing       => :under_way
+  21, 0, 1, :slewing       => :faulty(:overdue)
   1, 0, 400, :still        => :faulty(:stalled)
   1, 1, 400, :slewing      => :faulty(:strayed)
   19, 0, 1000, :waiting    => :under_way
