@@ -15,6 +15,7 @@ pub type Event =
   | slew_began(Departure)
   | slew_ended(number: Int, target: Text, Ending)
   | refused(target: Text, Refusal)
+  | gave_up(target: Text)
   | observed(target: Text)
   | track_ended(target: Text, Limit)
   | aborting(target: Text, Abort)
@@ -31,6 +32,7 @@ pub fn Event.text(self) -> Text {
     :slew_ended(number, target, :tracking) => "slew {number} ended: tracking {target}"
     :slew_ended(number, _, :parked(_)) => "slew {number} ended: parked"
     :refused(target, refusal) => "{target} refused: {refusal.message}"
+    :gave_up(target) => "{target} dropped: the mount keeps getting there too late"
     :observed(target) => "{target} is done"
     :track_ended(target, limit) => "{target} has reached {limit_name(limit)}"
     :aborting(target, :canceled) => "{target} canceled"
@@ -47,7 +49,7 @@ pub fn Event.text(self) -> Text {
 
 // Whether the observer got less than they asked for, other than by their own cancel.
 pub fn Event.is_setback(self) -> Bool {
-  self is :refused(..) | :track_ended(_, :horizon) | :aborting(_, :fault(_))
+  self is :refused(..) | :gave_up(_) | :track_ended(_, :horizon) | :aborting(_, :fault(_))
 }
 
 table limit_name(limit: Limit) -> Str {

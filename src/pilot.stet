@@ -3,15 +3,18 @@ import tasks
 import ./axes { Axes, Path }
 import ./course { Course }
 import ./desk { Desk, Target }
-import ./events { Abort, Departure, Ending }
+import ./events { Abort, Departure, Ending, Event }
 import ./link { Link }
 import ./logbook { Logbook }
-import ./planner
+import ./planner { Plan }
 import ./protocol { Mount, Telemetry }
 import ./routes { is_safe }
 import ./site { Site }
 import ./slew { Slew, is_parked }
 import ./watch { Watch }
+
+// How many times in a row the mount may set off for a target, or park to get a better start.
+const max_tries = 3
 
 // `trail` leads from park through wherever the mount may be, so there's always a way back.
 type Pilot { site: Site, poll_interval: Duration, link: Link, trail: Path, slews: Int = 0 }
@@ -70,13 +73,34 @@ fn Pilot.observe(edit self, target: Target) {
 
   // The target's time starts when it's first tracked.
   var until: Moment? = none
-  loop {
+  while @acquire(target, until) is some(plan) {
+    end = until else @link.latest.time + target.duration
+    until = end
+    if @track(plan.course, end) is some(reason) { return @abort(target.name, reason) }
+    if @link.latest.time >= end { continue }
+
+    Logbook.record(:track_ended(target.name, plan.limit))
+    if plan.limit == :horizon { return }
+  }
+}
+
+// Gets the mount onto the target, and returns the plan that it's tracking by. Returns none, and
+// logs why, if there's no more to be done for this target.
+fn Pilot.acquire(edit self, target: Target, until: Moment?) -> Plan? {
+  claim Pilot.slew.calls.size <= max_tries and Pilot.park.calls.size <= max_tries
+
+  // No slew begins once the target's time is up.
+  claim before Pilot.slew(pilot, _, _) {
+    if until is some(end) { pilot.link.latest.time < end }
+  }
+
+  for _ in 0..max_tries {
     way_back = @halt()
     Telemetry { time: now, position, .. } = @link.latest
-    if Desk.must_park() { return Logbook.record(:aborting(target.name, :canceled)) }
+    if Desk.must_park() { return leave(:aborting(target.name, :canceled)) }
 
     wanted = until.map(end => end - now) else target.duration
-    if wanted <= 0s { return Logbook.record(:observed(target.name)) }
+    if wanted <= 0s { return leave(:observed(target.name)) }
 
     plan = planner.plan(@site, position, target.coordinates, now, wanted) catch refusal {
       // Tracking can lead into a gap in the mask that only the trail leads out of.
@@ -86,25 +110,24 @@ fn Pilot.observe(edit self, target: Target) {
         continue
       }
 
-      return Logbook.record(:refused(target.name, refusal))
+      return leave(:refused(target.name, refusal))
     }
 
     @slews += 1
     wanted_until = until else plan.starts + wanted
     match @slew(Departure { number: @slews, target: target.name, plan, wanted_until }, way_back) {
-      :tracking => {}
-      :parked(:missed) => continue
-      :parked(:canceled | :fault(_)) => return
+      :tracking => return plan
+      :parked(:missed) => {}
+      :parked(:canceled | :fault(_)) => return none
     }
-
-    end = until else @link.latest.time + wanted
-    until = end
-    if @track(plan.course, end) is some(reason) { return @abort(target.name, reason) }
-    if @link.latest.time >= end { continue }
-
-    Logbook.record(:track_ended(target.name, plan.limit))
-    if plan.limit == :horizon { return }
   }
+
+  leave(:gave_up(target.name))
+}
+
+fn leave(event: Event) -> Plan? {
+  Logbook.record(event)
+  none
 }
 
 fn Pilot.would_parking_help(self, target: Target) -> Bool {

@@ -308,6 +308,22 @@ test "a slew that's only seen after its track is over ends parked, and is tried 
   ]
 }
 
+test "a target that's missed three times in a row is dropped, and the queue goes on" {
+  // No track lasts until the next poll, and this target never sets.
+  queue("a", 10.0, 85.0, 10s)
+  queue("hidden", 0.0, -80.0, 10s)
+  fly(poll_interval: 13h, () => {})
+  lines = story()
+  expect lines.count(line => line.starts_with("a aborted: the mount got there too late")) == 3
+  expect lines.last_items(3) == [
+    "ends parked",
+    "a dropped: the mount keeps getting there too late",
+    "hidden refused: it's below the horizon mask, or about to be",
+  ]
+
+  expect Event.gave_up("a").is_setback()
+}
+
 test "whatever the line loses or delays, a flip keeps the rules and the target is observed" {
   set_time_limit(120s)
   queue("a", -0.25, 60.0, 2m)
