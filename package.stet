@@ -4,3 +4,6 @@ stet 55 sha384:26ddffcae810c9e652173bd82c143449b901fbec22662ef3d37be99e9c436ea6b
 limits src/main.stet
   may read args
   only src/link may use src/protocol.Mount
+  only src/pilot may use src/link.Link.slew
+  only src/pilot may use src/desk.Desk.note_parked
+  only src/console may use src/desk.Desk.resume

@@ -14,6 +14,10 @@ pub type Orders {
   is_paused: Bool = false,
   closing: Closing = :not_yet,
 }
+  // Nothing undoes a quit.
+  claim every method {
+    if old @closing == :at_once { @closing == :at_once }
+  }
 
 pub shared port Desk = Orders {
   add,
@@ -37,6 +41,7 @@ pub const changed = tasks.Notify.new()
 pub fn Orders.new() -> Orders { Orders {} }
 
 fn Orders.add(edit self, take target: Target) {
+  claim @queue.items() == (old @queue).items() + [old target]
   claim @is_paused == old @is_paused and @must_park() == (old self).must_park()
 
   @queue.push_back(target)
@@ -61,7 +66,7 @@ fn Orders.cancel(edit self) {
 }
 
 fn Orders.resume(edit self) {
-  claim @must_park() == (old self).must_park()
+  claim not @is_paused and @must_park() == (old self).must_park()
 
   @is_paused = false
   changed.wake_all()
@@ -91,14 +96,19 @@ fn Orders.is_held(self) -> Bool { @is_paused }
 fn Orders.must_park(self) -> Bool { @is_cancel_pending or @closing == :at_once }
 
 fn Orders.next_target(edit self) -> Target? {
-  claim if old @is_paused or (old self).must_park() { result is none }
+  claim if old @is_paused or (old self).must_park() {
+    result is none
+  } else {
+    result == (old @queue).items().first()
+  }
+
   claim @is_paused == old @is_paused and @must_park() == (old self).must_park()
 
   if @is_paused or @must_park() { none } else { @queue.pop_front() }
 }
 
 fn Orders.note_parked(edit self) {
-  claim @is_paused == old @is_paused
+  claim @is_paused == old @is_paused and @must_park() == (@closing == :at_once)
 
   @is_cancel_pending = false
 }

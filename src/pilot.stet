@@ -32,6 +32,10 @@ pub fn run(site: Site, poll_interval: Duration) {
     }
   }
 
+  // A cancel stays pending until the mount reports that it's parked.
+  claim never uses Desk.note_parked except [Pilot.note_parked]
+  claim never uses Desk.resume
+
   tasks.uncanceled(forever, () => {
     var pilot = Pilot { site, poll_interval, link: Link.open(), trail: Path.at(site.park()) }
 
@@ -43,6 +47,12 @@ pub fn run(site: Site, poll_interval: Duration) {
 fn Pilot.take_turn(edit self) -> Bool {
   claim if not result { is_parked(@site, @link.latest) }
 
+  // With no target to go to, as after a cancel, the turn takes the mount to park and nowhere else.
+  claim after Desk.next_target() returned none { Pilot.note_parked called }
+  claim before Link.slew(_, _, course) {
+    Desk.next_target returned some(_) or leads_to_park(old @site, course)
+  }
+
   if Desk.next_target() is some(target) {
     @observe(target)
     return true
@@ -53,12 +63,22 @@ fn Pilot.take_turn(edit self) -> Bool {
     Logbook.record(:parked)
   }
 
-  Desk.note_parked()
+  @note_parked()
   if Desk.is_over() { return false }
 
   _ = desk.changed.wait_until(@poll_interval, () => Desk.has_work() or Desk.is_over())
   @link.poll()
   true
+}
+
+fn Pilot.note_parked(self) {
+  proved require is_parked(@site, @link.latest)
+
+  Desk.note_parked()
+}
+
+spec fn leads_to_park(site: Site, course: Course) -> Bool {
+  course.track is none and course.end() == site.park()
 }
 
 // Slews to the target and tracks it until its time is up. Each flip on the way is a fresh slew.
@@ -70,6 +90,14 @@ fn Pilot.observe(edit self, target: Target) {
   claim before Slew.end_tracking(_, report) {
     planner.points_at(old @site, report.position, target.coordinates, report.time)
   }
+
+  // The pilot looks for a cancel before it sets off for a target, and before each wait on the way
+  // there or on the track. If it finds one, the only way to go is to park.
+  claim before Link.slew(_, _, course) {
+    last Desk.must_park returned false or leads_to_park(old @site, course)
+  }
+
+  claim before Pilot.poll_or_cancel(_) { last Desk.must_park returned false }
 
   // The target's time starts when it's first tracked.
   var until: Moment? = none
@@ -170,6 +198,15 @@ fn Pilot.set_off(edit self, course: Course, way_back: Path) -> Watch {
 
 fn Pilot.slew(edit self, departure: Departure, way_back: Path) -> Ending {
   proved require may_set_off(@site, departure.plan.course, way_back)
+  claim before Link.slew(_, _, course) {
+    Slew.begin called
+      and (course == departure.plan.course and Link.slew never called
+        or leads_to_park(old @site, course))
+  }
+
+  claim Slew.begin.calls.size == 1
+  claim if result is :tracking { Slew.end_tracking called } else { Slew.end_parked called }
+  claim if last Desk.must_park returned true { result == :parked(:canceled) }
   claim if result is :parked(_) { is_parked(@site, @link.latest) }
   claim before Slew.end_tracking(_, report) {
     departure.plan.course.is_tracking_at(report.time)
@@ -218,6 +255,8 @@ fn Pilot.approach(edit self, take watch: Watch) -> Abort? {
 
 // Follows the target until `end`, or until the track ends. Returns the reason if it has to give up.
 fn Pilot.track(edit self, course: Course, end: Moment) -> Abort? {
+  claim if last Desk.must_park returned true { result == :canceled }
+
   var watch = Watch.new(course, @link.latest)
   while not Desk.must_park() {
     match watch.assess(@link.latest) {
@@ -234,6 +273,8 @@ fn Pilot.track(edit self, course: Course, end: Moment) -> Abort? {
 
 // A fault is treated as a cancel, so a mount that misbehaves isn't sent anywhere else unasked.
 fn Pilot.abort(self, target: Str, reason: Abort) {
+  claim if reason is :fault(_) { Desk.cancel called }
+
   Logbook.record(:aborting(target, reason))
   if reason is :fault(_) { Desk.cancel() }
 }
@@ -245,6 +286,7 @@ fn Pilot.poll_or_cancel(edit self) {
 // Nothing interrupts this, and it doesn't return until the mount reports that it's parked.
 fn Pilot.park(edit self) {
   claim is_parked(@site, @link.latest)
+  claim before Link.slew(_, _, course) { leads_to_park(old @site, course) }
 
   Logbook.record(:parking)
   var has_warned = false

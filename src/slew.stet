@@ -12,12 +12,18 @@ pub fn is_parked(site: Site, report: Telemetry) -> Bool {
 }
 
 pub fn Slew.begin(departure: Departure) -> Slew {
+  claim result.number == departure.number
+
   Logbook.record(:slew_began(departure))
   Slew { number: departure.number, target: departure.target }
 }
 
 pub fn Slew.end_tracking(take self, report: Telemetry) {
   proved require report.motion == :tracking
+  claim Logbook.record.calls.size == 1
+  claim before Logbook.record(event) {
+    event is :slew_ended(ended, _, :tracking) and ended == (old self).number
+  }
 
   Slew { number, target } = take self
   Logbook.record(:slew_ended(number, target, :tracking))
@@ -25,6 +31,10 @@ pub fn Slew.end_tracking(take self, report: Telemetry) {
 
 pub fn Slew.end_parked(take self, site: Site, report: Telemetry, reason: Abort) {
   proved require is_parked(site, report)
+  claim Logbook.record.calls.size == 1
+  claim before Logbook.record(event) {
+    event is :slew_ended(ended, _, :parked(_)) and ended == (old self).number
+  }
 
   Slew { number, target } = take self
   Logbook.record(:slew_ended(number, target, :parked(reason)))
