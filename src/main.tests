@@ -185,3 +185,18 @@ test "resume, finish and quit" with scenarios {
     expect last_lines(process.stdout(), 3) == ["M31 canceled", "parking", "parked"]
   })
 }
+
+test "a target that only a detour reaches is observed, and the mount gets back" with scenarios {
+  with_site(() => {
+    mask = List.filled_by(36, sector => if 30 <= sector <= 32 { "55" } else { "10" }).join(", ")
+    cables = `"wrap_limit_arcsec": 648000, "wrap_at_park_arcsec": -400000`
+    write_file(
+      "site.json",
+      "\{\"latitude\": 32, \"longitude\": 0, {cables}, \"horizon\": [{mask}]}",
+    )
+    result = run_command("{evening} --speed 100", input: "add T 00:28 +02:00 1m\n")
+    expect result.exit_code == 0
+    expect last_lines(result.stdout, 4)
+      == ["slew 1 ended: tracking T", "T is done", "parking", "parked"]
+  })
+}

@@ -1,4 +1,5 @@
 // The pilot flies the simulated mount, with the limits checked by the model at every step.
+import random
 import sim
 import ./axes { Axes }
 import ./desk { Orders }
@@ -373,6 +374,27 @@ test "any night keeps the rules" (place: Place, steps: Steps) {
   })
 
   _ = story()
+}
+
+test "at any site, a night keeps the rules, and a cancel parks and stays parked" (seed: u32) {
+  set_time_limit(120s)
+  var rng = random.new(seed)
+  Mount.move_to(samples.random_site(edit rng))
+  for position in rng.sample(samples.within_easy_reach(Mount.site), 4) {
+    (hour_angle, declination) = samples.place_in_sky(Mount.site, position)
+    queue("a", hour_angle, declination, 30s)
+  }
+
+  pause = 1s * rng.below(300)
+  fly(poll_interval: 5s, () => {
+    _ = tasks.sleep(pause)
+    Desk.cancel()
+    left = Desk.count()
+    _ = tasks.sleep(5m)
+    expect is_parked(Mount.site, Mount.latest()) and Desk.count() == left
+  })
+
+  expect not story().any(line => line.contains("aborted") or line.contains("not parked"))
 }
 
 test "a cancel that comes before the slew has begun leaves the mount where it is" {
