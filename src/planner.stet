@@ -135,13 +135,7 @@ pub proof fn stays_on_target(site: Site, target: Coordinates, course: Course, ti
 
   claim points_at(site, course.tracked_position(time), target, time)
 
-  if course.track is some(track) {
-    sky.never_turns_back(track.starts, time)
-    turned = sky.sidereal_time(time) - sky.sidereal_time(track.starts)
-    prove course.tracked_position(time).wrap == course.approach.end().wrap + turned
-    prove course.approach.end().wrap + turned < track.last_wrap
-    prove site.hour_angle(target, time) == site.hour_angle(target, track.starts) + turned
-  }
+  if course.track is some(track) { sky.never_turns_back(track.starts, time) }
 }
 
 // Whether what the plan tells the observer is true of its course. So a track is never cut short

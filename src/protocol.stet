@@ -55,9 +55,6 @@ pub proof fn same_course_moves_alike(heard: Course, sent: Course) {
   claim heard.approach.end() == sent.approach.end() and heard.end() == sent.end()
   claim every point: Axes { heard.has(point) == sent.has(point) }
   claim every time: Moment { heard.tracked_position(time) == sent.tracked_position(time) }
-
-  axes.moves_make_path(heard.approach)
-  axes.moves_make_path(sent.approach)
 }
 
 pub spec fn is_same_request(heard: Request, sent: Request) -> Bool {
@@ -92,9 +89,7 @@ pub fn Request.line(self) -> Text {
     :slew(course) => words += ["SLEW"] + course_words(course)
   }
 
-  prove words == spelled_request(self)
   proof request_has_words(self)
-  proof joined_words_split(spelled_request(self))
   words.join(" ")
 }
 
@@ -172,9 +167,6 @@ pub fn Reply.line(self) -> Text {
 
   Telemetry { time, position, motion } = @telemetry
   words: List<Text> = ["{@number}", "{time.ms()}", position_word(position), motion.word]
-  prove words == spelled_reply(self)
-  proof reply_has_words(self)
-  proof joined_words_split(spelled_reply(self))
   words.join(" ")
 }
 

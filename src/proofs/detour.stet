@@ -41,8 +41,6 @@ proof fn leg_stays_in(site: Site, grid: Grid, seen: Set<Axes>, from: Axes, to: A
     }
 
     next = grid.neighbors(to)[way]
-    prove is_clear(site, next, to)
-    prove seen.has(next)
     leg_stays_in(site, grid, seen, from, next)
   }
 }
@@ -69,8 +67,6 @@ proof fn path_stays_in(
     if leg.has(point) { path.has(point) }
   }
 
-  prove is_clear(site, leg.from, leg.to)
-  prove site.allows(leg.from)
   prove is_corner(site, from, to, leg.from)
   leg_stays_in(site, grid, seen, leg.from, leg.to)
 }
