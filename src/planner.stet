@@ -86,6 +86,10 @@ fn track_end(site: Site, goal: Axes, hour_angle: SignedAngle) -> (Axes, Limit) {
       and not site.is_clear(patch_of(Axes { ..result.0, wrap: result.0.wrap + 1 }))
   }
 
+  claim if result.1 == :horizon and result.0.wrap - goal.wrap < shortest_track {
+    is_hidden(site, goal)
+  }
+
   claim result.0.swing == goal.swing
   claim 0 <= result.0.wrap - goal.wrap <= angle_to_flip(hour_angle)
   claim every point: Axes {
@@ -95,6 +99,7 @@ fn track_end(site: Site, goal: Axes, hour_angle: SignedAngle) -> (Axes, Limit) {
   flip_wrap = goal.wrap + angle_to_flip(hour_angle)
   furthest = Axes { ..goal, wrap: min(flip_wrap, site.wrap_limit_arcsec) }
   if routes.first_masked(site, Leg { from: goal, to: furthest }) is some(distance) {
+    proof if distance <= shortest_track { hidden_by(site, goal, goal.toward(furthest, distance)) }
     return (Axes { ..goal, wrap: goal.wrap + distance - 1 }, :horizon)
   }
 
@@ -236,10 +241,7 @@ fn plan_winding(site: Site, from: Axes, target: Coordinates, starts: Moment, wra
   (end, limit) = track_end(site, goal, hour_angle)
   if end.wrap - wrap < shortest_track {
     match limit {
-      :horizon => {
-        proof hidden_by(site, goal, Axes { ..end, wrap: end.wrap + 1 })
-        fail Refusal.below_mask
-      }
+      :horizon => fail Refusal.below_mask
       :cables => fail Refusal.past_wrap_limit
       :meridian => {}  // `past_imminent_flip` has ruled this out.
     }
