@@ -4,7 +4,7 @@
 - **What is the sign rule?** The spec names it but doesn't give it. Here, a negative hour angle puts the telescope on the west side of the pier, and zero or more puts it on the east, in both hemispheres. So a target that never sets also needs a flip where it passes under the pole.
 - **Where is park?** Here it's counterweight down, pointing at the celestial pole. Every flip passes through the pole too, so a site whose mask hides the pole is refused.
 - **Can the telescope hit the pier?** The spec names only the horizon and the cables as limits, so the simulated mount can't. It turns the long way round, counterweight up, if the cables call for that. A real mount would need a third limit.
-- **What if the mount can't park?** The spec allows no third ending. If the mount is jammed, silent, or somewhere with no clear path to park, the program says so and keeps trying, and the slew stays open.
+- **What if the mount can't park?** The spec allows no third ending. If the mount is jammed, silent, or has strayed to where no clear path to park is found, the program says so and keeps trying, and the slew stays open.
 
 ## Rules that must always hold
 1. The cables never wind past their limit.
@@ -17,13 +17,16 @@
 - Coordinates are taken as being of the date. There's no precession, nutation or refraction, and the Sun isn't avoided.
 - Only the polar axis winds the cables. Each axis slews at 4° a second, and every session starts at park.
 - The mask is checked with a margin of 0.1°, which covers the positions between samples. So a target up to 0.2° from the mask may be refused.
-- A slew takes the shortest clear route of a few: direct, by the pole, or over the zenith. If none is clear but one is from park, the mount parks first. A target in a gap of the mask that's only a degree or so wide may be refused.
+- A slew takes the shortest clear route of a few: direct, by the pole, or over the zenith. If none is clear, it takes a detour that turns one axis at a time, on a grid with a line every 2° and lines through its start, its goal and the wrap limits. The grid reaches a turn beyond the start and the goal. If there's no detour either, but there's a route from park, the mount parks first.
+- A way that's narrower than that grid can be missed. So a target may be refused though it could be reached, as when it's in or beyond a gap of the mask that's only a few degrees wide.
+- A slew aims at where its target will be when the mount arrives, but no more than about 5 minutes ahead. After a longer one, the mount catches up.
 - The mount turns the shorter way, unless the cables forbid it or would end the track before the target's time is up. If a track does reach the wrap limit, a fresh slew unwinds the cables, or else the target is refused.
 - A flip falls due at the meridian, with no tracking past it. A target that would cross within 10 s of the mount's arrival is met just after it has. One that would reach the mask or the wrap limit that soon is refused.
 - A target's time runs from when it's first tracked, and includes its flips.
 - A refused target, or one that has set, is dropped and the queue goes on. Nothing waits for a target to rise. The mount parks when the queue is empty.
 - A cancel while tracking parks too, and the canceled target isn't queued again. Nothing interrupts parking.
-- A mount that stalls, leaves its path or loses its target is treated as a cancel. One that arrives after its track is over parks, and the target is tried again.
+- A mount that stalls, leaves its path or loses its target is treated as a cancel. So is one that's still slewing at its deadline, which is 5 s more than twice the time that it would take to slew the whole course, track included, or else the start of the track if that's later.
+- A mount that arrives after its track is over parks, and the target is tried again. After three tries in a row, counting any trip to park for a better start, the target is dropped and the queue goes on.
 - If the input ends while the queue is paused, the program leaves and says how many targets were left.
 - Unless both input and output are a terminal, there's no Esc key, and `cancel` does its job.
 - After a signal, the mount has 15 minutes to park. A second SIGINT ends the program at once.
