@@ -145,6 +145,18 @@ test "Esc cancels without Enter, and keeps what was being typed" with scenarios 
   })
 }
 
+test "Esc cancels while the log is scrolling" with scenarios {
+  with_site(() => {
+    process = start_command("{evening} --speed 1000", has_terminal: true)
+    wait(1s)
+    process.type_text("add A 0:00 80:00 20s\r".repeat(60))
+    wait(100ms)
+    process.type_text("\u{1b}")
+    wait(300ms)
+    expect screen(process).contains("[paused]")
+  })
+}
+
 test "Ctrl-C and SIGTERM park before they leave" with scenarios {
   with_site(() => {
     process = start_slewing_at_terminal()
