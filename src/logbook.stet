@@ -42,6 +42,7 @@ pub shared port Logbook = Pages {
   take_unshown,
   close,
   has_news,
+  has_closed,
   is_finished,
   latest,
   is_clean,
@@ -89,6 +90,7 @@ fn Pages.close(edit self) {
 fn Pages.note_telemetry(edit self, telemetry: Telemetry) { @status.telemetry = telemetry }
 fn Pages.take_unshown(edit self) -> List<Entry> { replace(edit @unshown, []) }
 fn Pages.has_news(self) -> Bool { @is_closed or not @unshown.is_empty() }
+fn Pages.has_closed(self) -> Bool { @is_closed }
 fn Pages.is_finished(self) -> Bool { @is_closed and @unshown.is_empty() }
 fn Pages.latest(self) -> Status { @status }
 fn Pages.is_clean(self) -> Bool { not @had_setback }
