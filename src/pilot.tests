@@ -202,6 +202,21 @@ test "where the only way out is the way in, the next target is reached by way of
     == ["a is done", "parked", "slew to b, west", "ends tracking", "b is done", "parked"]
 }
 
+test "after many targets behind a tree, the mount doesn't visit them all on its way to park" {
+  Mount.move_to(Place.short_cables.site())
+  for i in 0..40 {
+    queue("a", if i % 2 == 0 { 62.0 } else { 80.0 }, 14.0 + 0.3 * F64(i), 1s)
+  }
+
+  queue("last", 80.0, 20.0, 1h)
+  fly(() => {
+    while Logbook.latest().activity != "tracking last" { _ = tasks.sleep(1s) }
+    Desk.cancel()
+    _ = tasks.sleep(2m)
+    expect is_parked(Mount.site, Mount.latest())
+  })
+}
+
 test "a cancel at any moment parks the mount, and holds the queue" (seconds: Seconds) {
   queue("behind the tree", 80.0, 20.0, 10s)
   queue("across the pier", -10.0, 10.0, 10m)
