@@ -2,6 +2,7 @@
 import ./axes { Axes, Leg, Path }
 import ./detour
 import ./site { Site, patch_of, patch_size }
+import ./sky { turn }
 
 // Every position on the path, to the arcsecond, is within the wrap limit and in a clear patch.
 pub spec fn is_safe(site: Site, path: Path) -> Bool {
@@ -115,6 +116,12 @@ pub fn way_to_park(site: Site, trail: Path, here: Axes) -> Path? {
   // A mount that has kept to safe paths is never stranded.
   claim if trail.start() == site.park() and is_safe(site, trail) and trail.has(here) {
     result is not none
+  }
+
+  // Wherever the mount has been, parking is no longer than a fresh route, or than a turn of an
+  // axis.
+  claim if find(site, here, site.park()) is some(fresh) {
+    result is some(path) and path.length() <= max(fresh.length(), turn)
   }
 
   claim if not trail.has(here) and detour.exists(site, here, site.park()) { result is not none }
