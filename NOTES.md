@@ -18,6 +18,7 @@
 - Only the polar axis winds the cables. Each axis slews at 4° a second, and every session starts at park.
 - The mask is checked with a margin of 0.1°, which covers the positions between samples. So a target up to 0.2° from the mask may be refused.
 - A slew takes the shortest clear route of a few: direct, by the pole, or over the zenith. If none is clear, it takes a detour that turns one axis at a time, on a grid with a line every 2° and lines through its start, its goal and the wrap limits. The grid reaches a turn beyond the start and the goal. If there's no detour either, but there's a route from park, the mount parks first.
+- To park, the mount takes one of those few routes. If none is clear, it goes back the way it came if that takes at most 90 s, and otherwise by a detour. It only goes back a longer way if there's no detour.
 - A way that's narrower than that grid can be missed. So a target may be refused though it could be reached, as when it's in or beyond a gap of the mask that's only a few degrees wide.
 - A slew aims at where its target will be when the mount arrives, but no more than about 5 minutes ahead. After a longer one, the mount catches up.
 - The mount turns the shorter way, unless the cables forbid it or would end the track before the target's time is up. If a track does reach the wrap limit, a fresh slew unwinds the cables, or else the target is refused.

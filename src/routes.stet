@@ -103,11 +103,15 @@ pub fn find(site: Site, from: Axes, to: Axes) -> Path? {
   claim if detour.exists(site, from, to) { result is not none }
   claim terminates
 
+  // This lets `way_to_park` be compared with a fresh route.
+  claim result == (usual_route(site, from, to) else detour.find(site, from, to))
+
   usual_route(site, from, to) else detour.find(site, from, to)
 }
 
-// A way to park from `here`. `trail` is the way that the mount came from park, and is retraced if
-// no usual route is clear. Only a mount that has strayed from it has to wait for a detour.
+// A way to park from `here`. `trail` is the way that the mount came from park. If no usual route is
+// clear, retracing it saves the search for a detour. But it grows with each target, so a long one
+// is a last resort.
 pub fn way_to_park(site: Site, trail: Path, here: Axes) -> Path? {
   claim if result is some(path) {
     path.start() == here and path.end() == site.park() and is_safe(site, path)
@@ -124,10 +128,16 @@ pub fn way_to_park(site: Site, trail: Path, here: Axes) -> Path? {
     result is some(path) and path.length() <= max(fresh.length(), turn)
   }
 
-  claim if not trail.has(here) and detour.exists(site, here, site.park()) { result is not none }
+  claim if detour.exists(site, here, site.park()) { result is not none }
   claim terminates
 
   if usual_route(site, here, site.park()) is some(path) { return path }
-  back = trail.back_from(here) else return detour.find(site, here, site.park())
+  back = retrace(site, trail, here)
+  if back is some(path) and path.length() <= turn { return path }
+  detour.find(site, here, site.park()) else back
+}
+
+fn retrace(site: Site, trail: Path, here: Axes) -> Path? {
+  back = try trail.back_from(here)
   if back.end() == site.park() and passes_check(site, back) { back } else { none }
 }
