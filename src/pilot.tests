@@ -176,6 +176,25 @@ test "a track stops at the wrap limit when there's no other way to wind" {
   ]
 }
 
+test "a track that the cables end just short of the meridian goes on after a flip" {
+  // The cables end 20 s before the meridian, and the flip takes 45 s.
+  Mount.move_to(Site {
+    ..Place.open_field.site(),
+    wrap_limit_arcsec: 324_000,
+    wrap_at_park_arcsec: 300,
+  })
+
+  queue("a", -0.5, 30.0, 5m)
+  fly(() => {})
+  expect story()[2..] == [
+    "a has reached the cable wrap limit",
+    "flip to a, east",
+    "ends tracking",
+    "a is done",
+    "parked",
+  ]
+}
+
 test "from behind a tree, the next target is reached by a detour" {
   // The first target tracks in behind a wide tree, and the cables don't reach the zenith.
   mask: horizon.Mask =
