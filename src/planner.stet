@@ -349,6 +349,16 @@ pub fn plan(site: Site, from: Axes, target: Coordinates, now: Moment, wanted: Du
     }
   }
 
+  // Unless the mask hides it, it's also out of reach after any change of side in the next 5
+  // minutes.
+  claim if fails refusal and refusal != :below_mask and site.allows_wrap(from.wrap) {
+    any time: Moment, reason: Refusal {
+      now <= time <= now + 5m + 15s
+        and next_crossing(site, target, time) > now + 5m
+        and is_justified(site, from, target, time, reason)
+    }
+  }
+
   claim terminates
 
   var allowed = lead_time
@@ -362,6 +372,11 @@ pub fn plan(site: Site, from: Axes, target: Coordinates, now: Moment, wanted: Du
     allowed = min(slew_time(found.course.approach.length()), longest_slew) + lead_time
     if now + allowed <= starts { return found }
   }
+}
+
+// When the sign rule next gives the other side.
+fn next_crossing(site: Site, target: Coordinates, time: Moment) -> Moment {
+  time + sky.time_to_turn(angle_to_flip(site.hour_angle(target, time)))
 }
 
 // A target that's about to cross the meridian is met just after it has, which saves a flip.

@@ -147,3 +147,30 @@ test "at any site, a target that's within easy reach isn't refused, wherever the
     expect arrives < found.starts < arrives + 3m
   }
 }
+
+type SecondsToCrossing = Int where 0 <= it <= 295
+type WrapDegrees = Int where -85 <= it <= 85
+
+test "a target that crosses within 5 minutes isn't refused if the cables allow either side" (
+  seconds: SecondsToCrossing,
+  park: WrapDegrees,
+  is_under_pole: Bool,
+) {
+  // The two sides are 90 degrees each way from park, so these cables often reach just one.
+  site = Site {
+    ..Place.open_field.site(),
+    wrap_limit_arcsec: 92 * 3600,
+    wrap_at_park_arcsec: park * 3600,
+  }
+
+  crossing = evening + 1s * seconds
+  target = target_at(site, crossing, if is_under_pole { 180.0 } else { 0.0 }, 70.0)
+  found = plan(site, site.park(), target, evening, 1h) catch refusal {
+    // The mount may arrive too late for the near side.
+    expect refusal == :past_wrap_limit and park < 0 and seconds < 60
+    return
+  }
+
+  expect stays_within_limits(site, found.course.approach)
+  expect pointing_error(site, found.course.approach.end(), target, found.starts) < 3.0
+}
