@@ -23,7 +23,8 @@
 - A slew aims at where its target will be when the mount arrives, but no more than about 5 minutes ahead. After a longer one, the mount catches up.
 - The mount turns the shorter way, unless the cables forbid it or would end the track before the target's time is up. If a track does reach the wrap limit, a fresh slew unwinds the cables, or else the target is refused.
 - A flip falls due at the meridian, with no tracking past it. A target that would cross within 10 s of the mount's arrival is met just after it has. One that would reach the mask or the wrap limit that soon is refused.
-- A target's time runs from when it's first tracked, and includes its flips.
+- If the cables or the want of a path keep the mount from a target that crosses the meridian within 5 minutes, it's met from the other side, just after it has crossed.
+- A target's time runs from when it's first tracked, and includes its flips. A flip that has begun is finished, even if the time runs out meanwhile.
 - A refused target, or one that has set, is dropped and the queue goes on. Nothing waits for a target to rise. The mount parks when the queue is empty.
 - A cancel while tracking parks too, and the canceled target isn't queued again. Nothing interrupts parking.
 - A mount that stalls, leaves its path or loses its target is treated as a cancel. So is one that's still slewing at its deadline, which is 5 s more than twice the time that it would take to slew the whole course, track included, or else the start of the track if that's later.

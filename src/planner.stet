@@ -349,34 +349,47 @@ pub fn plan(site: Site, from: Axes, target: Coordinates, now: Moment, wanted: Du
     }
   }
 
-  // Unless the mask hides it, it's also out of reach after any change of side in the next 5
-  // minutes.
-  claim if fails refusal and refusal != :below_mask and site.allows_wrap(from.wrap) {
+  // If it crosses the meridian in that time, it's out of reach afterward too, or else it's hidden.
+  claim if fails and site.allows_wrap(from.wrap) {
     any time: Moment, reason: Refusal {
       now <= time <= now + 5m + 15s
-        and next_crossing(site, target, time) > now + 5m
+        and (reason == :below_mask or time + time_to_cross(site, target, time) >= now + 5m)
         and is_justified(site, from, target, time, reason)
     }
   }
 
   claim terminates
 
-  var allowed = lead_time
+  var allowed = lead_time, before_crossing: Refusal? = none
   loop {
     // Each round allows at least `lead_time` more than the last.
     invariant lead_time <= allowed <= longest_slew + lead_time
     decreases (longest_slew + lead_time - allowed).micros()
+    invariant if before_crossing is some(refusal) and site.allows_wrap(from.wrap) {
+      any time: Moment {
+        now <= time <= now + 5m + 15s and is_justified(site, from, target, time, refusal)
+      }
+    }
 
     starts = past_imminent_flip(site, target, now + allowed + lead_time)
-    found = plan_meeting(site, from, target, starts, wanted)
+    found = plan_meeting(site, from, target, starts, wanted) catch refusal {
+      // What's out of reach from one side of the pier may soon be in reach from the other.
+      allowed += lead_time + time_to_cross(site, target, starts)
+      if refusal == :below_mask or allowed > longest_slew { fail before_crossing else refusal }
+      before_crossing = refusal
+      continue
+    }
+
     allowed = min(slew_time(found.course.approach.length()), longest_slew) + lead_time
     if now + allowed <= starts { return found }
   }
 }
 
-// When the sign rule next gives the other side.
-fn next_crossing(site: Site, target: Coordinates, time: Moment) -> Moment {
-  time + sky.time_to_turn(angle_to_flip(site.hour_angle(target, time)))
+// How long it is until the sign rule gives the other side.
+fn time_to_cross(site: Site, target: Coordinates, time: Moment) -> Duration {
+  claim result > 0s
+
+  sky.time_to_turn(angle_to_flip(site.hour_angle(target, time)))
 }
 
 // A target that's about to cross the meridian is met just after it has, which saves a flip.
