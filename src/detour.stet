@@ -12,11 +12,11 @@ const spacing = 2 * degree
 // so the grid ends a turn beyond the route's ends, if the cables don't end sooner.
 spec fn is_corner(site: Site, from: Axes, to: Axes, point: Axes) -> Bool {
   min(from.wrap, to.wrap) - turn <= point.wrap <= max(from.wrap, to.wrap) + turn
-    and (point.wrap % spacing == 0
+    and (point.wrap % (2 * degree) == 0
       or point.wrap == from.wrap
       or point.wrap == to.wrap
       or point.wrap.abs() == site.wrap_limit_arcsec)
-    and (point.swing % spacing == 0 or point.swing == from.swing or point.swing == to.swing)
+    and (point.swing % (2 * degree) == 0 or point.swing == from.swing or point.swing == to.swing)
 }
 
 // Whether any safe path from `from` to `to` turns one axis at a time, between corners of the grid.

@@ -32,6 +32,9 @@ pub fn run(site: Site, poll_interval: Duration) {
     }
   }
 
+  // Each of them is on the trail.
+  claim never uses Link.slew except [Pilot.set_off]
+
   // A cancel stays pending until the mount reports that it's parked.
   claim never uses Desk.note_parked except [Pilot.note_parked]
   claim never uses Desk.resume
@@ -77,6 +80,11 @@ fn Pilot.note_parked(self) {
   Desk.note_parked()
 }
 
+// Whether the pilot has looked for a cancel since it last polled the mount, and found none.
+spec fn has_looked_for_cancel() -> Bool {
+  Desk.must_park returned false and after Link.poll(_) returned _ { Desk.must_park returned false }
+}
+
 spec fn leads_to_park(site: Site, course: Course) -> Bool {
   course.track is none and course.end() == site.park()
 }
@@ -115,7 +123,7 @@ fn Pilot.observe(edit self, target: Target) {
 // Gets the mount onto the target, and returns the plan that it's tracking by. Returns none, and
 // logs why, if there's no more to be done for this target.
 fn Pilot.acquire(edit self, target: Target, until: Moment?) -> Plan? {
-  claim Pilot.slew.calls.size <= max_tries and Pilot.park.calls.size <= max_tries
+  claim Pilot.slew.calls.size <= 3 and Pilot.park.calls.size <= 3
 
   // No slew begins once the target's time is up.
   claim before Pilot.slew(pilot, _, _) {
@@ -240,6 +248,7 @@ fn Pilot.approach(edit self, take watch: Watch) -> Abort? {
 
   // The first report after the deadline ends the wait, whatever it says.
   claim before Link.poll(line) { line.latest.time <= (old watch).deadline }
+  claim before Link.poll(_) { has_looked_for_cancel() }
 
   while not Desk.must_park() {
     match watch.assess(@link.latest) {
@@ -256,6 +265,7 @@ fn Pilot.approach(edit self, take watch: Watch) -> Abort? {
 // Follows the target until `end`, or until the track ends. Returns the reason if it has to give up.
 fn Pilot.track(edit self, course: Course, end: Moment) -> Abort? {
   claim if last Desk.must_park returned true { result == :canceled }
+  claim before Link.poll(_) { has_looked_for_cancel() }
 
   var watch = Watch.new(course, @link.latest)
   while not Desk.must_park() {
@@ -315,6 +325,9 @@ fn Pilot.park(edit self) {
 fn Pilot.halt(edit self) -> Path {
   claim result.start() == @link.latest.position and result.end() == @site.park()
   claim is_safe(@site, result)
+
+  // A mount that's on its trail is never held.
+  claim before Pilot.poll(pilot) { not (old @trail).has(pilot.link.latest.position) }
 
   @link.stop()
   var has_warned = false
