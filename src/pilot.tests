@@ -141,6 +141,18 @@ test "a flip that falls due while tracking runs as a fresh slew" {
   ]
 }
 
+test "a target gets its time from when it's first tracked, with or without a flip" {
+  (hour_angle, duration) = (each(-0.5, 20.0), each(1m, 5m, 20m))
+  queue("a", hour_angle, 30.0, duration)
+  fly(() => {})
+  times = Logbook.take_unshown().filter_map(entry => match entry {
+    :event(time, :slew_ended(1, _, :tracking) | :observed(_)) => some(time)
+    else => none
+  })
+
+  expect times is [tracked, done] and duration <= done - tracked <= duration + 1s
+}
+
 test "a target that never sets gets a flip under the pole too" {
   queue("a", 179.0, 70.0, 10m)
   fly(() => {})
