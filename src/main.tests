@@ -66,6 +66,15 @@ test "a cancel parks, and the queue can be changed while it's paused" with scena
   })
 }
 
+test "where input comes by lines, cancel works after Esc has been tried" with scenarios {
+  with_site(() => {
+    process = start_slewing()
+    process.type_text("\u{1b}cancel\n")
+    wait(30s)
+    expect last_lines(process.stdout(), 3) == ["M31 canceled", "parking", "slew 1 ended: parked"]
+  })
+}
+
 test "a signal parks the mount before it ends the program" with scenarios {
   with_site(() => {
     process = start_slewing()
