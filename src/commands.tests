@@ -16,3 +16,15 @@ test "each mistake" {
   expect parse("add a 1:00 91:00 1m") fails :bad_declination
   expect parse("add a 1:00 1:00 {each("0s", "-1m", "soon")}") fails :bad_duration
 }
+
+test "a line in which Esc was pressed cancels, whatever else was typed" (
+  before: Text,
+  after: Text,
+) {
+  rest = each("", "\u{1b}", "cancel", " {after}")
+  expect parse("{before}\u{1b}{rest}") == :cancel
+}
+
+test "an arrow key doesn't cancel" {
+  expect parse(each("\u{1b}[A", "list\u{1b}OD")) fails :unprintable
+}
