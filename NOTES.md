@@ -30,6 +30,6 @@
 - A mount that stalls, leaves its path or loses its target is treated as a cancel. So is one that's still slewing at its deadline, which is 5 s more than twice the time that it would take to slew the whole course, track included, or else the start of the track if that's later.
 - A mount that arrives after its track is over parks, and the target is tried again. After three tries in a row, counting any trip to park for a better start, the target is dropped and the queue goes on.
 - If the input ends while the queue is paused, the program leaves and says how many targets were left.
-- Unless both input and output are a terminal, there's no Esc key, and `cancel` does its job.
+- Unless both input and output are a terminal, Esc only acts once Enter is pressed, and then the whole line is a cancel.
 - After a signal, the mount has 15 minutes to park. A second SIGINT ends the program at once.
 - Times are shown in UTC.

@@ -27,6 +27,7 @@ pub table Mistake     | message: Str {
 
 // Returns none for a blank line, or for a comment, which begins with #.
 pub fn parse(line: [u8]) -> Command? {
+  if has_escape_key(line) { return :cancel }
   if line.trim().starts_with("#") { return none }
   words = (line.utf8() else fail Mistake.unprintable).words().list()
   if words.any(word => word.char_list().any(char => char.is_unsafe_to_print())) {
@@ -46,6 +47,12 @@ pub fn parse(line: [u8]) -> Command? {
     ["help"] => :help
     else => fail Mistake.unknown_command
   }
+}
+
+// Where input comes by lines, the cancel key arrives as part of one. Other keys, such as the
+// arrows, send Esc and then [ or O.
+fn has_escape_key(line: [u8]) -> Bool {
+  any at in 0..line.size { line[at] == 0x1b and line.get(at + 1) is not some('[' | 'O') }
 }
 
 // The name may have several words.
