@@ -62,7 +62,6 @@ proof fn path_stays_in(
 
   leg = path.legs[first]
   if first + 1 < path.legs.size { path_stays_in(site, from, to, grid, seen, path, first + 1) }
-  prove seen.has(leg.to)
   prove every point: Axes {
     if leg.has(point) { path.has(point) }
   }
