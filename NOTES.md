@@ -1,13 +1,7 @@
 # Notes
 
 ## Open questions
-- **What is the sign rule?** The spec names it but doesn't give it. Here, a negative hour angle puts the telescope on the west side of the pier, and zero or more puts it on the east, in both hemispheres. So a target that never sets also needs a flip where it passes under the pole.
-- **Where is park?** Here it's counterweight down, pointing at the celestial pole. Every flip passes through the pole too, so a site whose mask hides the pole is refused. That rules out most sites near the equator, and any with a tall house on that side. They'd need a park position in the site's file, and could never flip.
-- **Can the telescope hit the pier?** The spec names only the horizon and the cables as limits, so the simulated mount can't. It turns the long way round, counterweight up, if the cables call for that. A real mount would need a third limit.
-- **What if the mount can't park?** The spec allows no third ending. If the mount is jammed, silent, or has strayed to where no clear path to park is found, the program says so and keeps trying, and the slew stays open.
-- **Must every target that can be reached be reached?** The spec only says what to refuse. The search for a path is quick, but misses targets in a notch of the mask that's a degree or two wide. With random heights for each degree and cables of half a turn each way, it missed 21 of 300 targets, and with a ragged tree line at most 1. A search of every 0.1° patch finds them, but takes seconds, with the mount stopped.
-- **Should the mount wait for a target?** One that's hidden is dropped, even if it's only passing behind a mast. So is one that the cables stop more than 5 minutes short of the meridian, though a flip would reach it later. Waiting would hold up the rest of the queue.
-- **Should Esc act at once when the output is piped, as to `tee`?** It needs Enter there. Otherwise the program would have to draw its prompt on the terminal and write its log to the pipe.
+- **Should a target whose turn never came be called `hidden`?** A target is only looked at when the mount is free and can take none that's ahead of it, as without `--until`. So one that never rises, but is queued behind a target that lasts until the end, is reported as `unfinished`.
 
 ## Rules that must always hold
 1. The cables never wind past their limit.
@@ -15,8 +9,15 @@
 3. After a flip, or any other slew, the telescope is on the side of the pier that the target's hour angle calls for.
 4. Every slew ends exactly once, tracking its target or parked.
 5. When I cancel, the mount parks, wherever it has got to, and stays there until I say so.
+6. Once the night's end has come, the mount goes nowhere but to park.
+7. Every target that I added is in the report exactly once, and is only called done if it has had all its time.
+8. Waiting never gets round the cables, the mask, the pier side or my cancel.
 
 ## Other rules
+- The sign rule: a negative hour angle puts the telescope on the west side of the pier, and zero or more puts it on the east, in both hemispheres. So a target that never sets also needs a flip where it passes under the pole.
+- Park is counterweight down, pointing at the celestial pole. Every flip passes through the pole too, so a site whose mask hides the pole is refused.
+- The telescope can't hit the pier. It turns the long way round, counterweight up, if the cables call for that.
+- If the mount is jammed, silent, or has strayed to where no clear path to park is found, the program says so and keeps trying, even past the night's end, and the slew stays open.
 - Coordinates are taken as being of the date. There's no precession, nutation or refraction, and the Sun isn't avoided.
 - Only the polar axis winds the cables. Each axis slews at 4° a second, and every session starts at park.
 - The mask is checked with a margin of 0.1°, which covers the positions between samples. So a target up to 0.2° from the mask may be refused.
@@ -28,12 +29,26 @@
 - A flip falls due at the meridian, with no tracking past it. A target that would cross within 10 s of the mount's arrival is met just after it has. One that would reach the mask or the wrap limit that soon is refused.
 - If the cables or the want of a path keep the mount from a target that crosses the meridian within 5 minutes, it's met from the other side, just after it has crossed.
 - A target's time runs from when it's first tracked, and includes its flips. A flip that has begun is finished, even if the time runs out meanwhile.
-- A refused target, or one that has set, is dropped and the queue goes on. The mount parks when the queue is empty.
-- A cancel while tracking parks too, and the canceled target isn't queued again. Nothing interrupts parking.
+- Without `--until`, a refused target, or one that has set, is dropped and the queue goes on. The mount parks when the queue is empty.
+- A cancel while tracking parks too, and the canceled target isn't queued again. Nothing interrupts parking, except as below for a mount that had nothing to take.
 - A mount that stalls, leaves its path or loses its target is treated as a cancel. So is one that's still slewing at its deadline, which is 5 s more than twice the time that it would take to slew the whole course, track included, or else the start of the track if that's later.
 - A mount that arrives after its track is over parks, and the target is tried again. After three tries in a row, counting any trip to park for a better start, the target is dropped and the queue goes on.
-- If the input ends while the queue is paused, the program leaves and says how many targets were left.
+- If the input ends while the queue is paused, the program leaves. Without `--until`, it says how many targets were left.
 - Unless both input and output are a terminal, Esc only acts once Enter is pressed, and then the whole line is a cancel.
 - Alt with a letter counts as Esc, since a terminal sends it that way.
 - After a signal, the program has 15 minutes to park the mount and get its last output read. A second SIGINT ends the program at once.
 - Times are shown in UTC.
+- `--quiet` leaves out every line of the timed log, warnings about the mount included, and nothing else.
+
+### With `--until`
+- The end has to be after the start, by 24 hours at most. It goes by the mount's clock, and is acted on at the mount's first report from then on. The mount parks, and the program leaves, even if the queue is paused or input is open.
+- A free mount takes the first queued target that it wouldn't refuse now, counting one that it has to park first to reach. That target keeps the mount until it's done or cut short.
+- A target that would be refused keeps its place, and the log says why, once for each wait, even if the reason changes. It's refused for good as soon as the mask is found to hide it until the end. That's judged every 20 s of the night, from 15 s ahead, so a shorter glimpse may not count.
+- With nothing to take, the mount parks. It looks again whenever a target is added, and every 10 s. It does so on the way to park too, and turns back for a target, unless it's parking for a cancel, a fault or the end.
+- A target that's cut short by the mask, the cables or a refused flip returns to its old place. Its time stops where its track ended, until it's tracked again. A slew that unwinds the cables counts as a flip.
+- If a track ends before the target's time is up, and the program only learns of it afterward, the target isn't done. It returns to the queue for the rest.
+- `list` rounds each target's time left up to a second. `drop` removes a waiting target, and `finish` and the end of input wait for one. A cancel while the mount waits, or parks to wait, only pauses the queue.
+- The report has a line for each target that was added, in that order, unless the output is lost. Its time is rounded down to minutes, and leaves out parking after an abort, and anything after the end.
+- If both a cancel and a `quit` or a signal stop a target, the first decides between `canceled` and `unfinished`. A target that's stopped during a flip isn't `done`, even if its time ran out in that flip.
+- The report is the last output. A line that's read after it gets no answer, and adds nothing.
+- The exit code is 1 if a line was refused, or a target is `hidden`, `failed` or `unfinished`, and otherwise 0.
