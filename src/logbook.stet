@@ -30,6 +30,7 @@ pub fn Status.text(self, site: Site) -> Text {
 pub type Pages {
   unshown: List<Entry> = [],
   status: Status,
+  is_quiet: Bool,
   had_setback: Bool = false,
   is_closed: Bool = false,
 }
@@ -50,9 +51,9 @@ pub shared port Logbook = Pages {
 
 pub const written = tasks.Notify.new()
 
-// `telemetry` is the mount's, as it stands parked at the start.
-pub fn Pages.new(telemetry: Telemetry) -> Pages {
-  Pages { status: Status { activity: "parked", telemetry } }
+// `telemetry` is the mount's, as it stands parked at the start. A quiet logbook shows no events.
+pub fn Pages.new(telemetry: Telemetry, is_quiet: Bool = false) -> Pages {
+  Pages { status: Status { activity: "parked", telemetry }, is_quiet }
 }
 
 // The event is dated by the latest telemetry.
@@ -66,7 +67,7 @@ fn Pages.record(edit self, take event: Event) {
   }
 
   if event.is_setback() { @had_setback = true }
-  @write(:event(@status.telemetry.time, event))
+  if not @is_quiet { @write(:event(@status.telemetry.time, event)) }
 }
 
 fn Pages.answer(edit self, text: Str) { @write(:answer(text)) }

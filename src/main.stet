@@ -1,4 +1,4 @@
-// slew SITE [--start TIME] [--speed N]
+// slew SITE [--start TIME] [--speed N] [--quiet]
 //
 // Runs a night's observing on a simulated mount. The pilot and the console are separate tasks,
 // which meet at the Desk and the Logbook.
@@ -24,10 +24,11 @@ data Options {
   site: cli.File,          // a JSON file with the site's position, wrap limit and horizon mask
   start: time.Timestamp?,  // set the mount's clock, as in 2027-01-07T20:00:00Z
   speed: Speed = 1,        // run the mount's clock N times as fast
+  quiet: Bool,             // leave out the timed log
 }
 
 Options is cli.Cli {
-  site as "SITE", start as "--start TIME", speed as "--speed N"
+  site as "SITE", start as "--start TIME", speed as "--speed N", quiet as "--quiet"
 }
 
 // Any faster, and telemetry would come too seldom by the mount's clock to watch a slew.
@@ -62,10 +63,11 @@ fn attend(site: Site, speed: Speed, run_console: fn() fails io.Error) {
   )
 }
 
-fn observe(site: Site, start: Moment, speed: Speed) -> u8 {
+fn observe(site: Site, start: Moment, speed: Speed, is_quiet: Bool) -> u8 {
+  parked = Telemetry { time: start, position: site.park(), motion: :still }
   with Mount = SimulatedMount.new(site.park(), start, speed),
       Desk = Orders.new(),
-      Logbook = Pages.new(Telemetry { time: start, position: site.park(), motion: :still }) {
+      Logbook = Pages.new(parked, is_quiet) {
     (_, signal) = if Terminal.is_terminal(:input) and Terminal.is_terminal(:output) {
       terminal.in_place(grace, screen => attend(site, speed, () => prompt.run(site, screen)))
     } else {
@@ -90,7 +92,7 @@ fn main() -> u8 {
   site = settings.json_file<Site>(options.site.path()) catch e { return report_error(2, "{e}") }
   site.check_park() catch unusable { return report_error(2, unusable.message) }
   start = options.start?.moment() else Clock.now()
-  observe(site, start, options.speed) catch e {
+  observe(site, start, options.speed, options.quiet) catch e {
     report_error(3, "lost the console, and parked: {e}")
   }
 }

@@ -221,3 +221,24 @@ test "a target that only a detour reaches is observed, and the mount gets back" 
       == ["slew 1 ended: tracking T", "T is done", "parking", "parked"]
   })
 }
+
+test "--quiet leaves out the timed log, and nothing else" with scenarios {
+  with_site(() => {
+    expect run_command("{evening} --quiet", input: "add Canopus 06:24 -52:42 1m\n")
+      == CommandResult { exit_code: 1, stdout: "queued Canopus\n" }
+
+    process = start_command("{evening} --quiet")
+    process.type_text("{andromeda}\nadd M1 5:34 22:00 1.5s\nhello\n")
+    wait(2m)
+    process.type_text("status\nlist\nquit\n")
+    expect process.wait_for_exit(2m) == 1
+    expect last_lines(process.stdout(), 9).map(line => copy line.cut_text(": alt").0) == [
+      "queued M31",
+      "queued M1",
+      "line 3: that isn't a command; try help",
+      "tracking M31",
+      "1. M1 for 1.5s",
+      "1 target left in the queue",
+    ]
+  })
+}
