@@ -13,6 +13,7 @@ pub type Orders {
   is_cancel_pending: Bool = false,
   is_paused: Bool = false,
   closing: Closing = :not_yet,
+  until: Moment?,
 }
   // Nothing undoes a quit.
   claim every method {
@@ -29,6 +30,7 @@ pub shared port Desk = Orders {
   waiting,
   count,
   is_held,
+  night_end,
   next_target,
   must_park,
   note_parked,
@@ -38,7 +40,7 @@ pub shared port Desk = Orders {
 
 pub const changed = tasks.Notify.new()
 
-pub fn Orders.new() -> Orders { Orders {} }
+pub fn Orders.new(until: Moment? = none) -> Orders { Orders { until } }
 
 fn Orders.add(edit self, take target: Target) {
   claim @queue.items() == (old @queue).items() + [old target]
@@ -92,6 +94,8 @@ fn Orders.waiting(self) -> List<Target> { @queue.map(target => target) }
 fn Orders.count(self) -> Size { @queue.size }
 
 fn Orders.is_held(self) -> Bool { @is_paused }
+
+fn Orders.night_end(self) -> Moment? { @until }
 
 fn Orders.must_park(self) -> Bool { @is_cancel_pending or @closing == :at_once }
 

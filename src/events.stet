@@ -4,7 +4,7 @@ import ./planner { Limit, Plan, Refusal }
 import ./watch { Fault }
 
 // Why a slew or a track was given up.
-pub type Abort = canceled | missed | fault(Fault)
+pub type Abort = canceled | night_ended | missed | fault(Fault)
 
 pub type Ending = tracking | parked(Abort)
 
@@ -36,6 +36,7 @@ pub fn Event.text(self) -> Text {
     :observed(target) => "{target} is done"
     :track_ended(target, limit) => "{target} has reached {limit_name(limit)}"
     :aborting(target, :canceled) => "{target} canceled"
+    :aborting(target, :night_ended) => "{target} stopped: the night has ended"
     :aborting(target, :missed) => "{target} aborted: the mount got there too late to track it"
     :aborting(target, :fault(fault)) => "{target} aborted: {fault.message}; the queue is paused"
     :parking => "parking"

@@ -1,4 +1,4 @@
-// slew SITE [--start TIME] [--speed N] [--quiet]
+// slew SITE [--start TIME] [--until TIME] [--speed N] [--quiet]
 //
 // Runs a night's observing on a simulated mount. The pilot and the console are separate tasks,
 // which meet at the Desk and the Logbook.
@@ -23,16 +23,23 @@ import ./site { Site }
 data Options {
   site: cli.File,          // a JSON file with the site's position, wrap limit and horizon mask
   start: time.Timestamp?,  // set the mount's clock, as in 2027-01-07T20:00:00Z
+  until: time.Timestamp?,  // wait for targets until this time, and then park and leave
   speed: Speed = 1,        // run the mount's clock N times as fast
   quiet: Bool,             // leave out the timed log
 }
 
 Options is cli.Cli {
-  site as "SITE", start as "--start TIME", speed as "--speed N", quiet as "--quiet"
+  site as "SITE",
+  start as "--start TIME",
+  until as "--until TIME",
+  speed as "--speed N",
+  quiet as "--quiet"
 }
 
 // Any faster, and telemetry would come too seldom by the mount's clock to watch a slew.
 type Speed = Int where 1 <= it <= 3600
+
+const longest_night = 24h
 
 // By the mount's clock.
 const poll_interval = 250ms
@@ -51,7 +58,7 @@ fn attend(site: Site, speed: Speed, run_console: fn() fails io.Error) {
           fail e
         },
         () => {
-          pilot.run(site, max(poll_interval / speed, 1ms))
+          pilot.run(site, max(poll_interval / speed, 1ms), Desk.night_end())
           console.sign_off()
         },
       )
@@ -63,10 +70,10 @@ fn attend(site: Site, speed: Speed, run_console: fn() fails io.Error) {
   )
 }
 
-fn observe(site: Site, start: Moment, speed: Speed, is_quiet: Bool) -> u8 {
+fn observe(site: Site, start: Moment, night_end: Moment?, speed: Speed, is_quiet: Bool) -> u8 {
   parked = Telemetry { time: start, position: site.park(), motion: :still }
   with Mount = SimulatedMount.new(site.park(), start, speed),
-      Desk = Orders.new(),
+      Desk = Orders.new(night_end),
       Logbook = Pages.new(parked, is_quiet) {
     (_, signal) = if Terminal.is_terminal(:input) and Terminal.is_terminal(:output) {
       terminal.in_place(grace, screen => attend(site, speed, () => prompt.run(site, screen)))
@@ -92,7 +99,12 @@ fn main() -> u8 {
   site = settings.json_file<Site>(options.site.path()) catch e { return report_error(2, "{e}") }
   site.check_park() catch unusable { return report_error(2, unusable.message) }
   start = options.start?.moment() else Clock.now()
-  observe(site, start, options.speed, options.quiet) catch e {
+  night_end = options.until?.moment()
+  if night_end is some(end) and not (start < end <= start + longest_night) {
+    return cli.report(cli.invalid("slew", "--until has to be after the start, by 24 hours at most"))
+  }
+
+  observe(site, start, night_end, options.speed, options.quiet) catch e {
     report_error(3, "lost the console, and parked: {e}")
   }
 }

@@ -242,3 +242,22 @@ test "--quiet leaves out the timed log, and nothing else" with scenarios {
     ]
   })
 }
+
+test "--until has to be after the start, by 24 hours at most" with scenarios {
+  with_site(() => {
+    until = each("2027-01-07T19:00:00Z", "2027-01-07T20:00:00Z", "2027-01-08T20:00:01Z", "dawn")
+    result = run_command("{evening} --until {until}")
+    expect result.exit_code == 2 and result.stdout == "" and result.stderr.contains("--until")
+    expect run_command("{evening} --until 2027-01-08T20:00:00Z", input: "") == CommandResult {}
+  })
+}
+
+test "at the night's end the program leaves, though it's paused and input is open" with scenarios {
+  with_site(() => {
+    process =
+      start_command("{evening} --until 2027-01-07T20:02:00Z", has_terminal: each(true, false))
+    process.type_text("cancel\n")
+    expect process.wait_for_exit(119s) is none
+    expect process.wait_for_exit(2s) == 0
+  })
+}

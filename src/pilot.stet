@@ -17,12 +17,20 @@ import ./watch { Watch }
 const max_tries = 3
 
 // `trail` leads from park through wherever the mount may be, so there's always a way back.
-type Pilot { site: Site, poll_interval: Duration, link: Link, trail: Path, slews: Int = 0 }
+type Pilot {
+  site: Site,
+  poll_interval: Duration,
+  night_end: Moment?,
+  link: Link,
+  trail: Path,
+  slews: Int = 0,
+}
   claim @trail.start() == @site.park() and is_safe(@site, @trail)
 
-// Returns once the observer is done and the mount is parked. A canceled task would have to leave
-// the mount where it was, so this ignores cancels. Ask it to stop with `Desk.quit`.
-pub fn run(site: Site, poll_interval: Duration) {
+// Returns once the observer is done or the night has ended, and the mount is parked. A canceled
+// task would have to leave the mount where it was, so this ignores cancels. Ask it to stop with
+// `Desk.quit`.
+pub fn run(site: Site, poll_interval: Duration, night_end: Moment?) {
   require site.allows(site.park())
 
   // Whatever course the mount reads from the line keeps to both limits.
@@ -32,7 +40,12 @@ pub fn run(site: Site, poll_interval: Duration) {
     }
   }
 
-  // Each of them is on the trail.
+  // Once the mount has reported a time at or after the night's end, it's only sent to park.
+  claim before Link.slew(line, _, course) {
+    if night_end is some(end) and line.latest.time >= end { leads_to_park(site, course) }
+  }
+
+  // Each course is on the trail.
   claim never uses Link.slew except [Pilot.set_off]
 
   // A cancel stays pending until the mount reports that it's parked.
@@ -40,7 +53,13 @@ pub fn run(site: Site, poll_interval: Duration) {
   claim never uses Desk.resume
 
   tasks.uncanceled(forever, () => {
-    var pilot = Pilot { site, poll_interval, link: Link.open(), trail: Path.at(site.park()) }
+    var pilot = Pilot {
+      site,
+      poll_interval,
+      night_end,
+      link: Link.open(),
+      trail: Path.at(site.park()),
+    }
 
     while pilot.take_turn() {}
   })
@@ -56,7 +75,7 @@ fn Pilot.take_turn(edit self) -> Bool {
     Desk.next_target returned some(_) or leads_to_park(old @site, course)
   }
 
-  if Desk.next_target() is some(target) {
+  if not @has_night_ended() and Desk.next_target() is some(target) {
     @observe(target)
     return true
   }
@@ -67,12 +86,14 @@ fn Pilot.take_turn(edit self) -> Bool {
   }
 
   @note_parked()
-  if Desk.is_over() { return false }
+  if Desk.is_over() or @has_night_ended() { return false }
 
   _ = desk.changed.wait_until(@poll_interval, () => Desk.has_work() or Desk.is_over())
   @link.poll()
   true
 }
+
+fn Pilot.has_night_ended(self) -> Bool { @night_end is some(end) and @link.latest.time >= end }
 
 fn Pilot.note_parked(self) {
   proved require is_parked(@site, @link.latest)
@@ -113,7 +134,7 @@ fn Pilot.observe(edit self, target: Target) {
     end = until else @link.latest.time + target.duration
     until = end
     if @track(plan.course, end) is some(reason) { return @abort(target.name, reason) }
-    if @link.latest.time >= end { continue }
+    if @link.latest.time >= end or @has_night_ended() { continue }
 
     Logbook.record(:track_ended(target.name, plan.limit))
     if plan.limit == :horizon { return }
@@ -137,6 +158,7 @@ fn Pilot.acquire(edit self, target: Target, until: Moment?) -> Plan? {
 
     wanted = until.map(end => end - now) else target.duration
     if wanted <= 0s { return leave(:observed(target.name)) }
+    if @has_night_ended() { return leave(:aborting(target.name, :night_ended)) }
 
     plan = planner.plan(@site, position, target.coordinates, now, wanted) catch refusal {
       // Tracking can lead into a gap in the mask that only the trail leads out of.
@@ -154,7 +176,7 @@ fn Pilot.acquire(edit self, target: Target, until: Moment?) -> Plan? {
     match @slew(Departure { number: @slews, target: target.name, plan, wanted_until }, way_back) {
       :tracking => return plan
       :parked(:missed) => {}
-      :parked(:canceled | :fault(_)) => return none
+      :parked(:canceled | :night_ended | :fault(_)) => return none
     }
   }
 
@@ -251,6 +273,7 @@ fn Pilot.approach(edit self, take watch: Watch) -> Abort? {
   claim before Link.poll(_) { has_looked_for_cancel() }
 
   while not Desk.must_park() {
+    if @has_night_ended() { return :night_ended }
     match watch.assess(@link.latest) {
       :under_way => @poll_or_cancel()
       :on_target => return none
@@ -262,7 +285,8 @@ fn Pilot.approach(edit self, take watch: Watch) -> Abort? {
   :canceled
 }
 
-// Follows the target until `end`, or until the track ends. Returns the reason if it has to give up.
+// Follows the target until `end`, or until the track or the night ends. Returns the reason if it
+// has to give up.
 fn Pilot.track(edit self, course: Course, end: Moment) -> Abort? {
   claim if last Desk.must_park returned true { result == :canceled }
   claim before Link.poll(_) { has_looked_for_cancel() }
@@ -272,7 +296,7 @@ fn Pilot.track(edit self, course: Course, end: Moment) -> Abort? {
     match watch.assess(@link.latest) {
       :faulty(fault) => return :fault(fault)
       :at_end => return none
-      :under_way | :on_target => if @link.latest.time >= end { return none }
+      :under_way | :on_target => if @link.latest.time >= end or @has_night_ended() { return none }
     }
 
     @poll_or_cancel()

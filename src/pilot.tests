@@ -86,7 +86,7 @@ fn queue(name: Str, hour_angle: F64, declination: F64, duration: Duration) {
 }
 
 // Runs the pilot beside the observer, until both are done.
-fn fly(poll_interval: Duration = 1s, observer: fn()) {
+fn fly(poll_interval: Duration = 1s, until: Duration? = none, observer: fn()) {
   site = Mount.site
   always(keeps_the_rules, () => {
     _ = tasks.all(
@@ -94,7 +94,7 @@ fn fly(poll_interval: Duration = 1s, observer: fn()) {
         observer()
         Desk.finish()
       },
-      () => run(site, poll_interval),
+      () => run(site, poll_interval, until.map(length => dusk + length)),
     )
   })
 
@@ -465,4 +465,19 @@ test "a target that no path reaches is refused without a trip to park" {
   fly(() => {})
   refusal = "behind the tree refused: no path to it was found that stays above the horizon mask"
   expect story() == [refusal, "slew to a, west", "ends tracking", "a is done", refusal, "parked"]
+}
+
+test "at the night's end the mount parks, whether it's slewing, tracking or flipping" {
+  (length, ending) = each((10s, "ends parked"), (1m, "parked"), (140s, "ends parked"))
+  queue("a", -0.5, 30.0, 1h)
+  queue("never", 10.0, 60.0, 1m)
+  fly(until: length, () => {
+    _ = tasks.sleep(length + 1500ms)
+    expect Logbook.latest().activity == "parking"
+  })
+
+  lines = story()
+  expect lines.last_items(2) == ["a stopped: the night has ended", ending]
+  expect lines.has("flip to a, east") == (length == 140s)
+  expect Desk.count() == 1
 }
