@@ -1,6 +1,6 @@
 // The lines that the observer types.
 import time
-import ./desk { Target }
+import ./job { Target }
 import ./sky { Coordinates }
 
 pub type Command = add(Target) | drop(Text) | list | status | cancel | resume | finish | quit | help

@@ -36,7 +36,7 @@ pub fn obey(site: Site, take command: Command) {
 }
 
 fn list_queue() {
-  targets = Desk.waiting()
+  targets = Desk.waiting().map(job => job.target)
   if targets.is_empty() { Logbook.answer("the queue is empty") }
   for index, target in targets {
     Logbook.answer("{index + 1}. {target.name} for {time.format_duration(target.duration)}")

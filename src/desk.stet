@@ -1,20 +1,32 @@
 // What the observer has asked for. The console writes it, and the pilot acts on it.
 import tasks
-import ./sky { Coordinates }
-
-pub data Target { name: Text, coordinates: Coordinates, duration: Duration }
+import ./job { Job, Target }
 
 type Closing = not_yet | when_idle | at_once
 
+// `jobs` has every target that was added. Those that are queued are the queue, and `head` is the
+// first of them, if there are any.
+//
 // A cancel has two parts. `is_cancel_pending` lasts until the mount has parked, so that a quick
 // `resume` can't undo it, and `is_paused` lasts until the observer resumes.
 pub type Orders {
-  queue: Deque<Target> = Deque(),
+  jobs: List<Job> = [],
+  head: Size = 0,
   is_cancel_pending: Bool = false,
   is_paused: Bool = false,
   closing: Closing = :not_yet,
   until: Moment?,
 }
+  claim every number, job in @jobs { job.number == number }
+  claim @head <= @jobs.size and every number in 0..@head { not @jobs[number].is_queued() }
+  claim @head == @jobs.size or @jobs[@head].is_queued()
+
+  // No target is ever forgotten, or changes its place.
+  claim every method {
+    (old @jobs).size <= @jobs.size
+      and every number, job in old @jobs { @jobs[number].target == job.target }
+  }
+
   // Nothing undoes a quit.
   claim every method {
     if old @closing == :at_once { @closing == :at_once }
@@ -43,10 +55,10 @@ pub const changed = tasks.Notify.new()
 pub fn Orders.new(until: Moment? = none) -> Orders { Orders { until } }
 
 fn Orders.add(edit self, take target: Target) {
-  claim @queue.items() == (old @queue).items() + [old target]
+  claim @jobs == old @jobs + [Job { number: (old @jobs).size, target: old target }]
   claim @is_paused == old @is_paused and @must_park() == (old self).must_park()
 
-  @queue.push_back(target)
+  @jobs.push(Job { number: @jobs.size, target })
   changed.wake_all()
 }
 
@@ -54,9 +66,28 @@ fn Orders.add(edit self, take target: Target) {
 fn Orders.drop(edit self, name: Str) -> Int {
   claim @is_paused == old @is_paused and @must_park() == (old self).must_park()
 
-  before = @queue.size
-  @queue.retain(target => target.name != name)
-  before - @queue.size
+  var dropped = 0
+  for edit job in @jobs[@head..] {
+    if job.is_queued() and job.target.name == name {
+      job.stage = :out(:dropped)
+      dropped += 1
+    }
+  }
+
+  @head = first_queued(@jobs, @head)
+  dropped
+}
+
+// The number of the first queued job from `from` on, or the number of jobs if there's none.
+fn first_queued(jobs: [Job], from: Size) -> Size {
+  claim result <= jobs.size and (result == jobs.size or from <= result and jobs[result].is_queued())
+  claim every number in from..result { not jobs[number].is_queued() }
+
+  for number in from..jobs.size {
+    if jobs[number].is_queued() { return number }
+  }
+
+  jobs.size
 }
 
 fn Orders.cancel(edit self) {
@@ -89,9 +120,9 @@ fn Orders.quit(edit self) {
   changed.wake_all()
 }
 
-fn Orders.waiting(self) -> List<Target> { @queue.map(target => target) }
+fn Orders.waiting(self) -> List<Job> { @jobs[@head..].filter(job => job.is_queued()) }
 
-fn Orders.count(self) -> Size { @queue.size }
+fn Orders.count(self) -> Size { @jobs[@head..].count(job => job.is_queued()) }
 
 fn Orders.is_held(self) -> Bool { @is_paused }
 
@@ -99,16 +130,20 @@ fn Orders.night_end(self) -> Moment? { @until }
 
 fn Orders.must_park(self) -> Bool { @is_cancel_pending or @closing == :at_once }
 
-fn Orders.next_target(edit self) -> Target? {
+fn Orders.next_target(edit self) -> Job? {
   claim if old @is_paused or (old self).must_park() {
     result is none
   } else {
-    result == (old @queue).items().first()
+    result == (old @jobs).first_where(job => job.is_queued())
   }
 
   claim @is_paused == old @is_paused and @must_park() == (old self).must_park()
 
-  if @is_paused or @must_park() { none } else { @queue.pop_front() }
+  if @is_paused or @must_park() { return none }
+  job = copy try @jobs.get(@head)
+  @jobs[job.number].stage = :out(:unfinished)
+  @head = first_queued(@jobs, @head)
+  job
 }
 
 fn Orders.note_parked(edit self) {
@@ -117,7 +152,7 @@ fn Orders.note_parked(edit self) {
   @is_cancel_pending = false
 }
 
-fn Orders.has_work(self) -> Bool { not @is_paused and not @queue.is_empty() }
+fn Orders.has_work(self) -> Bool { not @is_paused and @head < @jobs.size }
 
 fn Orders.is_over(self) -> Bool {
   match @closing {

@@ -1,3 +1,5 @@
+import ./sky { Coordinates }
+
 fn orders_for(names: [Str]) -> Orders {
   var orders = Orders.new()
   coordinates = Coordinates { right_ascension: 0, declination: 0 }
@@ -8,8 +10,8 @@ fn orders_for(names: [Str]) -> Orders {
 test "targets come out in the order that they were queued, without those that were dropped" {
   var orders = orders_for(["a", "b", "c", "b"])
   expect orders.drop("b") == 2
-  expect orders.next_target()?.name == "a"
-  expect orders.next_target()?.name == "c"
+  expect orders.next_target()?.target.name == "a"
+  expect orders.next_target()?.target.name == "c"
   expect orders.next_target() is none
 }
 
@@ -21,7 +23,7 @@ test "after a cancel, the queue waits both for the mount to park and for a resum
   expect orders.next_target() is none
 
   if resumes_first { orders.note_parked() } else { orders.resume() }
-  expect orders.next_target()?.name == "a"
+  expect orders.next_target()?.target.name == "a"
 }
 
 test "finish waits for the queue, and quit doesn't" {

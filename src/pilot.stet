@@ -2,8 +2,9 @@
 import tasks
 import ./axes { Axes, Path }
 import ./course { Course }
-import ./desk { Desk, Target }
+import ./desk { Desk }
 import ./events { Abort, Departure, Ending, Event }
+import ./job { Target }
 import ./link { Link }
 import ./logbook { Logbook }
 import ./planner { Plan }
@@ -75,8 +76,8 @@ fn Pilot.take_turn(edit self) -> Bool {
     Desk.next_target returned some(_) or leads_to_park(old @site, course)
   }
 
-  if not @has_night_ended() and Desk.next_target() is some(target) {
-    @observe(target)
+  if not @has_night_ended() and Desk.next_target() is some(job) {
+    @observe(job.target)
     return true
   }
 

@@ -260,7 +260,7 @@ test "a cancel at any moment parks the mount, and holds the queue" (seconds: Sec
   })
 
   expect not story().any(line => line.contains("never"))
-  expect Desk.waiting().last()?.name == "never"
+  expect Desk.waiting().last()?.target.name == "never"
 }
 
 type Seconds = Int where 0 <= it <= 150
