@@ -46,7 +46,9 @@ fn list_queue() {
 // Ends the logbook, once the pilot has finished.
 pub fn sign_off() {
   left = Desk.count()
-  if left > 0 {
+  if Desk.night_end() is not none {
+    Logbook.report(Desk.all_jobs())
+  } else if left > 0 {
     Logbook.answer("{left.with_noun("target", "targets")} left in the queue")
   }
 

@@ -1,6 +1,6 @@
 // What the observer has asked for. The console writes it, and the pilot acts on it.
 import tasks
-import ./job { Job, Target }
+import ./job { Job, NotDone, Target }
 
 type Closing = not_yet | when_idle | at_once
 
@@ -40,10 +40,15 @@ pub shared port Desk = Orders {
   finish,
   quit,
   waiting,
+  all_jobs,
   count,
   is_held,
   night_end,
   next_target,
+  credit,
+  hand_back,
+  give_up,
+  is_canceled,
   must_park,
   note_parked,
   is_over,
@@ -55,10 +60,10 @@ pub const changed = tasks.Notify.new()
 pub fn Orders.new(until: Moment? = none) -> Orders { Orders { until } }
 
 fn Orders.add(edit self, take target: Target) {
-  claim @jobs == old @jobs + [Job { number: (old @jobs).size, target: old target }]
+  claim @jobs == old @jobs + [Job.new((old @jobs).size, old target)]
   claim @is_paused == old @is_paused and @must_park() == (old self).must_park()
 
-  @jobs.push(Job { number: @jobs.size, target })
+  @jobs.push(Job.new(@jobs.size, target))
   changed.wake_all()
 }
 
@@ -69,7 +74,7 @@ fn Orders.drop(edit self, name: Str) -> Int {
   var dropped = 0
   for edit job in @jobs[@head..] {
     if job.is_queued() and job.target.name == name {
-      job.stage = :out(:dropped)
+      job.leave_queue(:dropped)
       dropped += 1
     }
   }
@@ -93,7 +98,8 @@ fn first_queued(jobs: [Job], from: Size) -> Size {
 fn Orders.cancel(edit self) {
   claim @must_park() and @is_paused
 
-  @is_cancel_pending = true
+  // After a quit, the mount is parking anyway, and it's not the cancel that stopped its target.
+  if @closing != :at_once { @is_cancel_pending = true }
   @is_paused = true
   changed.wake_all()
 }
@@ -122,11 +128,15 @@ fn Orders.quit(edit self) {
 
 fn Orders.waiting(self) -> List<Job> { @jobs[@head..].filter(job => job.is_queued()) }
 
+fn Orders.all_jobs(self) -> List<Job> { @jobs }
+
 fn Orders.count(self) -> Size { @jobs[@head..].count(job => job.is_queued()) }
 
 fn Orders.is_held(self) -> Bool { @is_paused }
 
 fn Orders.night_end(self) -> Moment? { @until }
+
+fn Orders.is_canceled(self) -> Bool { @is_cancel_pending }
 
 fn Orders.must_park(self) -> Bool { @is_cancel_pending or @closing == :at_once }
 
@@ -141,9 +151,31 @@ fn Orders.next_target(edit self) -> Job? {
 
   if @is_paused or @must_park() { return none }
   job = copy try @jobs.get(@head)
-  @jobs[job.number].stage = :out(:unfinished)
+  @jobs[job.number].leave_queue(:unfinished)
   @head = first_queued(@jobs, @head)
   job
+}
+
+fn Orders.credit(edit self, number: Size, time: Duration) {
+  claim @is_paused == old @is_paused and @must_park() == (old self).must_park()
+
+  @jobs[number].credit(time)
+}
+
+// Returns true if the target is done. Otherwise it's back in its old place in the queue.
+fn Orders.hand_back(edit self, number: Size) -> Bool {
+  claim @is_paused == old @is_paused and @must_park() == (old self).must_park()
+
+  @jobs[number].finish_or_requeue()
+  @head = first_queued(@jobs, min(@head, number))
+  not @jobs[number].is_queued()
+}
+
+fn Orders.give_up(edit self, number: Size, outcome: NotDone) {
+  claim @is_paused == old @is_paused and @must_park() == (old self).must_park()
+
+  @jobs[number].leave_queue(outcome)
+  @head = first_queued(@jobs, @head)
 }
 
 fn Orders.note_parked(edit self) {

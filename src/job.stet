@@ -6,9 +6,49 @@ pub data Target { name: Text, coordinates: Coordinates, duration: Duration }
 // A target that the pilot has taken is `out(:unfinished)` until there's more to say.
 pub type Stage = queued | out(Outcome)
 
-pub type Outcome = dropped | unfinished
+// The report's words.
+pub table Outcome | is_setback: Bool {
+  done            | false
+  hidden          | true
+  canceled        | false
+  dropped         | false
+  failed          | true
+  unfinished      | true
+}
+
+pub type NotDone = Outcome where it != :done
 
 // Jobs are numbered from 0, in the order that they were added.
-pub data Job { number: Size, target: Target, stage: Stage = :queued }
+pub type Job {
+  pub readonly number: Size,
+  pub readonly target: Target,
+  pub readonly had: Duration = 0s,
+  pub readonly stage: Stage = :queued,
+}
+  claim @had == 0s or 0s < @had <= @target.duration
+  claim if @stage == :out(:done) { @had >= @target.duration }
+
+pub fn Job.new(number: Size, take target: Target) -> Job { Job { number, target } }
 
 pub fn Job.is_queued(self) -> Bool { @stage is not :out(_) }
+
+pub fn Job.time_left(self) -> Duration { @target.duration - @had }
+
+pub fn Job.credit(edit self, time: Duration) {
+  if time > 0s and @time_left() > 0s { @had += min(time, @time_left()) }
+}
+
+pub fn Job.leave_queue(edit self, outcome: NotDone) { @stage = :out(outcome) }
+
+// This is the only way for a job to be done.
+pub fn Job.finish_or_requeue(edit self) {
+  @stage = if @time_left() <= 0s { :out(:done) } else { :queued }
+}
+
+pub fn Job.outcome(self) -> Outcome {
+  claim if result == :done { @had >= @target.duration }
+
+  if @stage is :out(outcome) { outcome } else { :unfinished }
+}
+
+pub fn Job.report_line(self) -> Text { "{@target.name}: {@outcome().name}, {@had / 1m} min" }

@@ -2,6 +2,7 @@
 // stuck never holds up the watch on the mount.
 import tasks
 import ./events { Event, clock_text }
+import ./job { Job }
 import ./protocol { Telemetry }
 import ./site { Site }
 
@@ -32,6 +33,8 @@ pub type Pages {
   status: Status,
   is_quiet: Bool,
   had_setback: Bool = false,
+  had_complaint: Bool = false,
+  has_reported: Bool = false,
   is_closed: Bool = false,
 }
 
@@ -39,6 +42,7 @@ pub shared port Logbook = Pages {
   record,
   answer,
   complain,
+  report,
   note_telemetry,
   take_unshown,
   close,
@@ -73,11 +77,20 @@ fn Pages.record(edit self, take event: Event) {
 fn Pages.answer(edit self, text: Str) { @write(:answer(text)) }
 
 fn Pages.complain(edit self, text: Str) {
-  @had_setback = true
+  if not @has_reported { @had_complaint = true }
   @write(:complaint(text))
 }
 
+// The report has the last word on what was a setback, since a target that was cut short may have
+// been done later. Nothing is written after it, so no target is said to be queued but left out.
+fn Pages.report(edit self, jobs: [Job]) {
+  for job in jobs { @answer(job.report_line()) }
+  @had_setback = jobs.any(job => job.outcome().is_setback)
+  @has_reported = true
+}
+
 fn Pages.write(edit self, take entry: Entry) {
+  if @has_reported { return }
   @unshown.push(entry)
   written.wake_all()
 }
@@ -94,4 +107,4 @@ fn Pages.has_news(self) -> Bool { @is_closed or not @unshown.is_empty() }
 fn Pages.has_closed(self) -> Bool { @is_closed }
 fn Pages.is_finished(self) -> Bool { @is_closed and @unshown.is_empty() }
 fn Pages.latest(self) -> Status { @status }
-fn Pages.is_clean(self) -> Bool { not @had_setback }
+fn Pages.is_clean(self) -> Bool { not @had_setback and not @had_complaint }

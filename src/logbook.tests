@@ -29,3 +29,12 @@ test "events are shown once, in order, and set the status" {
     == ["08:00:00 slew 1 ended: tracking M1", "08:00:00 M1 has reached the horizon mask"]
   expect not pages.has_news() and not pages.is_clean()
 }
+
+test "nothing is written after the report, or counts against it" {
+  site = Place.open_field.site()
+  var pages = Pages.new(Telemetry { time: eight_o_clock, position: site.park(), motion: :still })
+  pages.report([])
+  pages.answer("queued M1")
+  pages.complain("M2 isn't in the queue")
+  expect not pages.has_news() and pages.is_clean()
+}

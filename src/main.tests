@@ -261,3 +261,72 @@ test "at the night's end the program leaves, though it's paused and input is ope
     expect process.wait_for_exit(2s) == 0
   })
 }
+
+// Runs a night on 2027-01-07 from 20:00, at a site with these cables and this mask.
+fn run_night(
+  options: Str,
+  input: Str,
+  wrap_limit: Int = 720_000,
+  mask: Str = "10",
+) -> CommandResult {
+  place = `"latitude": 51.5, "longitude": 0`
+  write_file("site.json", "\{{place}, \"wrap_limit_arcsec\": {wrap_limit}, \"horizon\": [{mask}]}")
+  run_command("{evening} --quiet {options}", input: input)
+}
+
+test "the report has a target that never rises, and one that sets" with scenarios {
+  with_site(() => {
+    input = "add Canopus 06:23:57 -52:41:44 10m\nadd Setting 22:18:10 +00:00 10m\n"
+    expect run_night("--until 2027-01-08T06:00:00Z --speed 60", input) == CommandResult {
+      exit_code: 1,
+      stdout: "queued Canopus\nqueued Setting\nCanopus: hidden, 0 min\nSetting: hidden, 3 min\n",
+    }
+  })
+}
+
+test "the report has a target that was dropped, and one left in a paused queue" with scenarios {
+  with_site(() => {
+    input = "cancel\nadd A 03:00 +10:00 2m\nadd B 03:00 +10:00 90s\ndrop A\nlist\n"
+    result = run_night("--until 2027-01-08T20:00:00Z --speed 1", input)
+    expect result.exit_code == 1
+      and result.stdout.lines() == [
+        "the queue is paused until you resume",
+        "queued A; the queue is paused until you resume",
+        "queued B; the queue is paused until you resume",
+        "dropped A",
+        "1. B for 1m30s",
+        "A: dropped, 0 min",
+        "B: unfinished, 0 min",
+      ]
+  })
+}
+
+const until_ten = "{evening} --until 2027-01-07T22:00:00Z"
+
+test "done, canceled and dropped are no failure, but a line that's refused is" with scenarios {
+  with_site(() => {
+    (line, code) = each(("", 0), ("hello", 1))
+    process = start_command("{until_ten} --quiet")
+    process.type_text("add A 3:00 50:00 90s\nadd A 3:00 50:00 1h\nadd B 3:00 50:00 1h\n{line}\n")
+    wait(6m)
+    process.type_text("drop B\ncancel\n")
+    process.close_input()
+    expect process.wait_for_exit(2m) == code
+    expect last_lines(process.stdout(), 3)
+      == ["A: done, 1 min", "A: canceled, 3 min", "B: dropped, 0 min"]
+  })
+}
+
+test "the report is shown after a signal, also at a terminal" with scenarios {
+  with_site(() => {
+    has_terminal = each(true, false)
+    process = start_command(until_ten, has_terminal: has_terminal)
+    wait(1s)
+    process.type_text("{andromeda}\n")
+    wait(200s)
+    process.signal(:term)
+    expect process.wait_for_exit(2m) == 143
+    shown = if has_terminal { screen(process) } else { process.stdout() }
+    expect last_lines(shown.trim(), 2) == ["parked", "M31: unfinished, 2 min"]
+  })
+}

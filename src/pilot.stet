@@ -4,18 +4,22 @@ import ./axes { Axes, Path }
 import ./course { Course }
 import ./desk { Desk }
 import ./events { Abort, Departure, Ending, Event }
-import ./job { Target }
+import ./job { Job, Target }
 import ./link { Link }
 import ./logbook { Logbook }
-import ./planner { Plan }
+import ./planner { Plan, Refusal }
 import ./protocol { Mount, Telemetry }
 import ./routes { is_safe }
 import ./site { Site }
 import ./slew { Slew, is_parked }
+import ./timer { Timer }
 import ./watch { Watch }
 
 // How many times in a row the mount may set off for a target, or park to get a better start.
 const max_tries = 3
+
+// Why the mount has left a target.
+type Parting = time_up | reached_mask | refused(Refusal) | aborted(Abort) | out_of_tries
 
 // `trail` leads from park through wherever the mount may be, so there's always a way back.
 type Pilot {
@@ -77,7 +81,7 @@ fn Pilot.take_turn(edit self) -> Bool {
   }
 
   if not @has_night_ended() and Desk.next_target() is some(job) {
-    @observe(job.target)
+    @visit(job)
     return true
   }
 
@@ -111,8 +115,33 @@ spec fn leads_to_park(site: Site, course: Course) -> Bool {
   course.track is none and course.end() == site.park()
 }
 
+// Observes a target that has been taken from the queue, and says what came of it.
+fn Pilot.visit(edit self, job: Job) {
+  var timer = Timer.new(job.time_left(), @night_end)
+  parting = @observe(job.target, edit timer)
+  if @night_end is none {
+    if parting is :time_up { Logbook.record(:observed(job.target.name)) }
+    if parting is :refused(refusal) { Logbook.record(:refused(job.target.name, refusal)) }
+    return
+  }
+
+  Desk.credit(job.number, timer.elapsed)
+  match parting {
+    // The track may have ended first, if the mount's report came late.
+    :time_up => if Desk.hand_back(job.number) { Logbook.record(:observed(job.target.name)) }
+    :reached_mask => Desk.give_up(job.number, :hidden)
+    :refused(refusal) => {
+      Logbook.record(:refused(job.target.name, refusal))
+      if refusal == :below_mask { Desk.give_up(job.number, :hidden) }
+    }
+    :aborted(:canceled) => if Desk.is_canceled() { Desk.give_up(job.number, :canceled) }
+    :aborted(:night_ended) => {}
+    :aborted(:missed | :fault(_)) | :out_of_tries => Desk.give_up(job.number, :failed)
+  }
+}
+
 // Slews to the target and tracks it until its time is up. Each flip on the way is a fresh slew.
-fn Pilot.observe(edit self, target: Target) {
+fn Pilot.observe(edit self, target: Target, edit timer: Timer) -> Parting {
   claim before Link.slew(_, _, course) {
     course.track is none or planner.keeps_sign_rule(old @site, target.coordinates, course)
   }
@@ -129,64 +158,63 @@ fn Pilot.observe(edit self, target: Target) {
 
   claim before Pilot.poll_or_cancel(_) { last Desk.must_park returned false }
 
-  // The target's time starts when it's first tracked.
-  var until: Moment? = none
-  while @acquire(target, until) is some(plan) {
-    end = until else @link.latest.time + target.duration
-    until = end
-    if @track(plan.course, end) is some(reason) { return @abort(target.name, reason) }
-    if @link.latest.time >= end or @has_night_ended() { continue }
+  loop {
+    plan = @acquire(target, edit timer) catch parting { return parting }
+    due = timer.start(@link.latest.time)
+    trouble = @track(plan.course, due)
+    timer.run_to(min(@link.latest.time, plan.ends))
+    if trouble is some(reason) { return @abort(target.name, reason) }
+    if @link.latest.time >= due or @has_night_ended() { continue }
 
     Logbook.record(:track_ended(target.name, plan.limit))
-    if plan.limit == :horizon { return }
+    if plan.limit == :horizon { return :reached_mask }
   }
 }
 
-// Gets the mount onto the target, and returns the plan that it's tracking by. Returns none, and
-// logs why, if there's no more to be done for this target.
-fn Pilot.acquire(edit self, target: Target, until: Moment?) -> Plan? {
+// Gets the mount onto the target, and returns the plan that it's tracking by. Fails with a Parting
+// if there's no more to be done for this target now.
+fn Pilot.acquire(edit self, target: Target, edit timer: Timer) -> Plan {
   claim Pilot.slew.calls.size <= 3 and Pilot.park.calls.size <= 3
 
   // No slew begins once the target's time is up.
-  claim before Pilot.slew(pilot, _, _) {
-    if until is some(end) { pilot.link.latest.time < end }
+  claim before Pilot.slew(pilot, _, _, _) {
+    if (old timer).due() is some(due) { pilot.link.latest.time < due }
   }
 
+  (due, duration) = (timer.due(), timer.wanted)
   for _ in 0..max_tries {
     way_back = @halt()
     Telemetry { time: now, position, .. } = @link.latest
-    if Desk.must_park() { return leave(:aborting(target.name, :canceled)) }
+    if Desk.must_park() { fail @abort(target.name, :canceled) }
 
-    wanted = until.map(end => end - now) else target.duration
-    if wanted <= 0s { return leave(:observed(target.name)) }
-    if @has_night_ended() { return leave(:aborting(target.name, :night_ended)) }
+    wanted = due.map(end => end - now) else duration
+    if wanted <= 0s { fail Parting.time_up }
+    if @has_night_ended() { fail @abort(target.name, :night_ended) }
 
     plan = planner.plan(@site, position, target.coordinates, now, wanted) catch refusal {
       // Tracking can lead into a gap in the mask that only the trail leads out of.
-      if refusal == :no_clear_path and @would_parking_help(target) {
-        @park()
-        Logbook.record(:parked)
-        continue
+      if refusal != :no_clear_path or not @would_parking_help(target) {
+        fail Parting.refused(refusal)
       }
 
-      return leave(:refused(target.name, refusal))
+      @park()
+      Logbook.record(:parked)
+      timer.run_to(@link.latest.time)
+      continue
     }
 
     @slews += 1
-    wanted_until = until else plan.starts + wanted
-    match @slew(Departure { number: @slews, target: target.name, plan, wanted_until }, way_back) {
+    wanted_until = due else plan.starts + wanted
+    departure = Departure { number: @slews, target: target.name, plan, wanted_until }
+    match @slew(departure, way_back, edit timer) {
       :tracking => return plan
-      :parked(:missed) => {}
-      :parked(:canceled | :night_ended | :fault(_)) => return none
+      :parked(:missed) => timer.run_to(@link.latest.time)
+      :parked(reason) => fail Parting.aborted(reason)
     }
   }
 
-  leave(:gave_up(target.name))
-}
-
-fn leave(event: Event) -> Plan? {
-  Logbook.record(event)
-  none
+  Logbook.record(:gave_up(target.name))
+  fail Parting.out_of_tries
 }
 
 fn Pilot.would_parking_help(self, target: Target) -> Bool {
@@ -227,7 +255,7 @@ fn Pilot.set_off(edit self, course: Course, way_back: Path) -> Watch {
   Watch.new(course, @link.latest)
 }
 
-fn Pilot.slew(edit self, departure: Departure, way_back: Path) -> Ending {
+fn Pilot.slew(edit self, departure: Departure, way_back: Path, edit timer: Timer) -> Ending {
   proved require may_set_off(@site, departure.plan.course, way_back)
   claim before Link.slew(_, _, course) {
     Slew.begin called
@@ -250,12 +278,16 @@ fn Pilot.slew(edit self, departure: Departure, way_back: Path) -> Ending {
 
   slew = Slew.begin(departure)
   watch = @set_off(departure.plan.course, way_back)
-  some(reason) = @approach(watch) else {
+  trouble = @approach(watch)
+
+  // A flip counts toward the target's time, but parking after an abort doesn't.
+  timer.run_to(@link.latest.time)
+  some(reason) = trouble else {
     slew.end_tracking(@link.latest)
     return :tracking
   }
 
-  @abort(departure.target, reason)
+  _ = @abort(departure.target, reason)
   @park()
   slew.end_parked(@site, @link.latest, reason)
   :parked(reason)
@@ -307,11 +339,12 @@ fn Pilot.track(edit self, course: Course, end: Moment) -> Abort? {
 }
 
 // A fault is treated as a cancel, so a mount that misbehaves isn't sent anywhere else unasked.
-fn Pilot.abort(self, target: Str, reason: Abort) {
+fn Pilot.abort(self, target: Str, reason: Abort) -> Parting {
   claim if reason is :fault(_) { Desk.cancel called }
 
   Logbook.record(:aborting(target, reason))
   if reason is :fault(_) { Desk.cancel() }
+  :aborted(reason)
 }
 
 fn Pilot.poll_or_cancel(edit self) {

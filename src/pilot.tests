@@ -481,3 +481,68 @@ test "at the night's end the mount parks, whether it's slewing, tracking or flip
   expect lines.has("flip to a, east") == (length == 140s)
   expect Desk.count() == 1
 }
+
+fn report() -> List<Text> { Desk.all_jobs().map(job => job.report_line()) }
+
+// How long it was from when the first slew ended until the first abort.
+fn time_until_abort() -> Duration {
+  times = Logbook.take_unshown().filter_map(entry => match entry {
+    :event(time, :slew_ended(1, _, :tracking) | :aborting(..)) => some(time)
+    else => none
+  })
+
+  times[1] - times[0]
+}
+
+type Stop = cancel | quit | cancel_then_quit | quit_then_cancel | stall
+
+test "a target that's stopped has had its time until then, and the word says what stopped it" {
+  // It's being tracked at the first of these times, and flipped at the second.
+  pause = each(90s, 140s)
+  (stop, outcome) = each(
+    (Stop.cancel, job.Outcome.canceled),
+    (:quit, :unfinished),
+    (:cancel_then_quit, :canceled),
+    (:quit_then_cancel, :unfinished),
+    (:stall, :failed),
+  )
+  queue("a", -0.5, 30.0, 1h)
+  queue("b", 10.0, 60.0, 1m)
+  fly(until: 2h, () => {
+    _ = tasks.sleep(pause)
+    if stop is :cancel | :cancel_then_quit { Desk.cancel() }
+    if stop is :quit | :cancel_then_quit | :quit_then_cancel { Desk.quit() }
+    if stop is :quit_then_cancel { Desk.cancel() }
+    if stop is :stall { Mount.knock(0) }
+  })
+
+  expect Desk.all_jobs()[0].outcome() == outcome
+  expect Desk.all_jobs()[0].had == time_until_abort()
+  expect report()[1] == "b: unfinished, 0 min"
+}
+
+test "time after the night's end doesn't count, however late the mount's report comes" {
+  // It's first seen tracking after 5 minutes, and next after 10.
+  queue("a", 10.0, 30.0, each(2m, 3m))
+  fly(poll_interval: 5m, until: 450s, () => {})
+  expect report() == [
+    if Desk.all_jobs()[0].target.duration == 2m {
+      "a: done, 2 min"
+    } else {
+      "a: unfinished, 2 min"
+    },
+  ]
+}
+
+test "a target isn't done if it set before its time was up, however late the report comes" {
+  // It's first seen tracking after 2 minutes, and sets before the next report.
+  queue("setting", 73.5, 0.0, 100s)
+  fly(poll_interval: 2m, until: 1h, () => {})
+  expect report() == ["setting: hidden, 0 min"] and Desk.all_jobs()[0].had > 0s
+}
+
+test "a target that's missed three times in a row has failed" {
+  queue("a", 10.0, 85.0, 10s)
+  fly(poll_interval: 13h, until: 1000h, () => {})
+  expect report() == ["a: failed, 0 min"]
+}

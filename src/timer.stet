@@ -1,0 +1,27 @@
+// Counts a target's time while it has the mount. That runs from when it's first tracked, through
+// any flips, and never past the night's end.
+
+pub type Timer {
+  pub readonly wanted: Duration,
+  pub readonly night_end: Moment?,
+  pub readonly started: Moment? = none,
+  pub readonly elapsed: Duration = 0s,
+}
+
+pub fn Timer.new(wanted: Duration, night_end: Moment?) -> Timer { Timer { wanted, night_end } }
+
+// When the target's time will be up, once it has started.
+pub fn Timer.due(self) -> Moment? { @started.map(started => started + @wanted) }
+
+// Starts the timer unless it's running already, and returns when it's due.
+pub fn Timer.start(edit self, now: Moment) -> Moment {
+  started = @started else now
+  @started = started
+  started + @wanted
+}
+
+// Counts the time up to `time`, if the timer has started.
+pub fn Timer.run_to(edit self, time: Moment) {
+  started = @started else return
+  @elapsed = max(@elapsed, min(time, @night_end else time) - started)
+}
