@@ -36,10 +36,11 @@ pub fn obey(site: Site, take command: Command) {
 }
 
 fn list_queue() {
-  targets = Desk.waiting().map(job => job.target)
-  if targets.is_empty() { Logbook.answer("the queue is empty") }
-  for index, target in targets {
-    Logbook.answer("{index + 1}. {target.name} for {time.format_duration(target.duration)}")
+  jobs = Desk.waiting()
+  if jobs.is_empty() { Logbook.answer("the queue is empty") }
+  for index, job in jobs {
+    left = if Desk.night_end() is none { job.time_left() } else { job.time_left().round_up(1s) }
+    Logbook.answer("{index + 1}. {job.target.name} for {time.format_duration(left)}")
   }
 }
 

@@ -44,15 +44,18 @@ pub shared port Desk = Orders {
   count,
   is_held,
   night_end,
+  peek,
   next_target,
   credit,
   hand_back,
+  keep_waiting,
   give_up,
   is_canceled,
   must_park,
   note_parked,
   is_over,
   has_work,
+  has_newcomer,
 }
 
 pub const changed = tasks.Notify.new()
@@ -140,20 +143,26 @@ fn Orders.is_canceled(self) -> Bool { @is_cancel_pending }
 
 fn Orders.must_park(self) -> Bool { @is_cancel_pending or @closing == :at_once }
 
-fn Orders.next_target(edit self) -> Job? {
+// The first queued target whose number is `from` or more, unless the queue is held.
+fn Orders.peek(self, from: Size) -> Job? {
+  if @is_paused or @must_park() { return none }
+  @jobs.get(first_queued(@jobs, max(from, @head)))
+}
+
+// Takes that target out of the queue.
+fn Orders.next_target(edit self, from: Size = 0) -> Job? {
   claim if old @is_paused or (old self).must_park() {
     result is none
   } else {
-    result == (old @jobs).first_where(job => job.is_queued())
+    result?.number == (old @jobs).find_where(job => job.number >= from and job.is_queued())
   }
 
+  claim if result is some(job) { job == @jobs[job.number] and not job.is_queued() }
   claim @is_paused == old @is_paused and @must_park() == (old self).must_park()
 
-  if @is_paused or @must_park() { return none }
-  job = copy try @jobs.get(@head)
-  @jobs[job.number].leave_queue(:unfinished)
-  @head = first_queued(@jobs, @head)
-  job
+  number = (try @peek(from)).number
+  @give_up(number, :unfinished)
+  @jobs[number]
 }
 
 fn Orders.credit(edit self, number: Size, time: Duration) {
@@ -171,6 +180,14 @@ fn Orders.hand_back(edit self, number: Size) -> Bool {
   not @jobs[number].is_queued()
 }
 
+// The target keeps its place in the queue, or returns to it.
+fn Orders.keep_waiting(edit self, number: Size, in_view: Moment) {
+  claim @is_paused == old @is_paused and @must_park() == (old self).must_park()
+
+  @jobs[number].wait(in_view)
+  @head = min(@head, number)
+}
+
 fn Orders.give_up(edit self, number: Size, outcome: NotDone) {
   claim @is_paused == old @is_paused and @must_park() == (old self).must_park()
 
@@ -185,6 +202,11 @@ fn Orders.note_parked(edit self) {
 }
 
 fn Orders.has_work(self) -> Bool { not @is_paused and @head < @jobs.size }
+
+// Whether there's a target that the pilot has yet to look at.
+fn Orders.has_newcomer(self) -> Bool {
+  @has_work() and @jobs[@head..].any(job => job.stage == :queued)
+}
 
 fn Orders.is_over(self) -> Bool {
   match @closing {

@@ -35,3 +35,16 @@ test "finish waits for the queue, and quit doesn't" {
   orders.finish()
   expect orders.is_over() and orders.next_target() is none
 }
+
+test "a target that comes back has its old place, and the time that it has left" {
+  var orders = orders_for(["a", "b", "c"])
+  expect orders.next_target(1)?.target.name == "b"
+  expect orders.next_target()?.target.name == "a"
+  orders.credit(1, 20s)
+  orders.keep_waiting(1, Moment.epoch())
+  expect orders.waiting().map(job => (job.number, job.time_left())) == [(1, 40s), (2, 1m)]
+
+  orders.finish()
+  expect orders.drop("c") == 1 and not orders.has_newcomer() and not orders.is_over()
+  expect orders.drop("b") == 1 and orders.is_over()
+}

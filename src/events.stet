@@ -15,6 +15,7 @@ pub type Event =
   | slew_began(Departure)
   | slew_ended(number: Int, target: Text, Ending)
   | refused(target: Text, Refusal)
+  | waiting(target: Text, Refusal)
   | gave_up(target: Text)
   | observed(target: Text)
   | track_ended(target: Text, Limit)
@@ -32,6 +33,7 @@ pub fn Event.text(self) -> Text {
     :slew_ended(number, target, :tracking) => "slew {number} ended: tracking {target}"
     :slew_ended(number, _, :parked(_)) => "slew {number} ended: parked"
     :refused(target, refusal) => "{target} refused: {refusal.message}"
+    :waiting(target, refusal) => "{target} is waiting: {refusal.message}"
     :gave_up(target) => "{target} dropped: the mount keeps getting there too late"
     :observed(target) => "{target} is done"
     :track_ended(target, limit) => "{target} has reached {limit_name(limit)}"

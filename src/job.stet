@@ -3,8 +3,9 @@ import ./sky { Coordinates }
 
 pub data Target { name: Text, coordinates: Coordinates, duration: Duration }
 
-// A target that the pilot has taken is `out(:unfinished)` until there's more to say.
-pub type Stage = queued | out(Outcome)
+// A target that's `waiting` has been refused, but the mask doesn't hide it at `in_view`. One that
+// the pilot has taken is `out(:unfinished)` until there's more to say.
+pub type Stage = queued | waiting(in_view: Moment) | out(Outcome)
 
 // The report's words.
 pub table Outcome | is_setback: Bool {
@@ -37,6 +38,8 @@ pub fn Job.time_left(self) -> Duration { @target.duration - @had }
 pub fn Job.credit(edit self, time: Duration) {
   if time > 0s and @time_left() > 0s { @had += min(time, @time_left()) }
 }
+
+pub fn Job.wait(edit self, in_view: Moment) { @stage = :waiting(in_view) }
 
 pub fn Job.leave_queue(edit self, outcome: NotDone) { @stage = :out(outcome) }
 

@@ -262,6 +262,11 @@ test "at the night's end the program leaves, though it's paused and input is ope
   })
 }
 
+fn write_site(wrap_limit: Int, mask: Str) {
+  limits = "\"wrap_limit_arcsec\": {wrap_limit}, \"horizon\": [{mask}]"
+  write_file("site.json", "\{\"latitude\": 51.5, \"longitude\": 0, {limits}}")
+}
+
 // Runs a night on 2027-01-07 from 20:00, at a site with these cables and this mask.
 fn run_night(
   options: Str,
@@ -269,8 +274,7 @@ fn run_night(
   wrap_limit: Int = 720_000,
   mask: Str = "10",
 ) -> CommandResult {
-  place = `"latitude": 51.5, "longitude": 0`
-  write_file("site.json", "\{{place}, \"wrap_limit_arcsec\": {wrap_limit}, \"horizon\": [{mask}]}")
+  write_site(wrap_limit, mask)
   run_command("{evening} --quiet {options}", input: input)
 }
 
@@ -328,5 +332,59 @@ test "the report is shown after a signal, also at a terminal" with scenarios {
     expect process.wait_for_exit(2m) == 143
     shown = if has_terminal { screen(process) } else { process.stdout() }
     expect last_lines(shown.trim(), 2) == ["parked", "M31: unfinished, 2 min"]
+  })
+}
+
+test "a target that hasn't risen is waited for, if the night is long enough" with scenarios {
+  with_site(() => {
+    rising = "add Rising 08:07 +00:00 2m\nadd Up 05:00 +30:00"
+    queued = "queued Rising\nqueued Up\n"
+    expect run_night("--until 2027-01-07T20:20:00Z --speed 200", "{rising} 90s\n")
+      == CommandResult { stdout: "{queued}Rising: done, 2 min\nUp: done, 1 min\n" }
+    expect run_night("--until 2027-01-07T20:07:50Z --speed 100", "{rising} 20m\n")
+      == CommandResult {
+        exit_code: 1,
+        stdout: "{queued}Rising: unfinished, 0 min\nUp: unfinished, 7 min\n",
+      }
+  })
+}
+
+const mast = List.filled_by(360, azimuth => if azimuth == 120 { "30" } else { "10" }).join(", ")
+const behind_the_mast = "add Behind the mast 06:48 +00:00 6m\n"
+
+test "a target that's cut short and done later is no failure" with scenarios {
+  with_site(() => {
+    options = "--until 2027-01-07T20:16:30Z --speed 200"
+    expect run_night(options, behind_the_mast, mask: mast)
+      == CommandResult { stdout: "queued Behind the mast\nBehind the mast: done, 6 min\n" }
+    expect run_night(options, "add Crossing 03:16 +30:00 5m\n", wrap_limit: 320_400)
+      == CommandResult { stdout: "queued Crossing\nCrossing: done, 5 min\n" }
+  })
+}
+
+test "a target that waits for the cables until the end is unfinished" with scenarios {
+  with_site(() => {
+    options = "--until 2027-01-07T20:04:00Z --speed 100"
+    expect run_night(options, "add Overhead 03:10 +30:00 1m\n", wrap_limit: 320_400)
+      == CommandResult { exit_code: 1, stdout: "queued Overhead\nOverhead: unfinished, 0 min\n" }
+  })
+}
+
+test "list shows the time that a waiting target has left, and drop removes it" with scenarios {
+  with_site(() => {
+    write_site(720_000, mast)
+    process = start_command("{until_ten} --quiet")
+    process.type_text("{behind_the_mast}add Rising 08:20 +00:00 1.2s\nfinish\n")
+    wait(7m)
+    process.type_text("list\ndrop Behind the mast\ndrop Rising\n")
+    expect process.wait_for_exit(1s) == 0
+    expect last_lines(process.stdout(), 6) == [
+      "1. Behind the mast for 1m54s",
+      "2. Rising for 2s",
+      "dropped Behind the mast",
+      "dropped Rising",
+      "Behind the mast: dropped, 4 min",
+      "Rising: dropped, 0 min",
+    ]
   })
 }

@@ -18,6 +18,9 @@ import ./watch { Watch }
 // How many times in a row the mount may set off for a target, or park to get a better start.
 const max_tries = 3
 
+// How often waiting targets are looked at, by the mount's clock.
+const look_interval = 10s
+
 // Why the mount has left a target.
 type Parting = time_up | reached_mask | refused(Refusal) | aborted(Abort) | out_of_tries
 
@@ -29,6 +32,7 @@ type Pilot {
   link: Link,
   trail: Path,
   slews: Int = 0,
+  next_look: Moment? = none,
 }
   claim @trail.start() == @site.park() and is_safe(@site, @trail)
 
@@ -75,12 +79,12 @@ fn Pilot.take_turn(edit self) -> Bool {
   claim if not result { is_parked(@site, @link.latest) }
 
   // With no target to go to, as after a cancel, the turn takes the mount to park and nowhere else.
-  claim after Desk.next_target() returned none { Pilot.note_parked called }
+  claim Desk.next_target returned some(_) or Pilot.note_parked called
   claim before Link.slew(_, _, course) {
     Desk.next_target returned some(_) or leads_to_park(old @site, course)
   }
 
-  if not @has_night_ended() and Desk.next_target() is some(job) {
+  if @choose() is some(number) and Desk.next_target(number) is some(job) {
     @visit(job)
     return true
   }
@@ -93,9 +97,58 @@ fn Pilot.take_turn(edit self) -> Bool {
   @note_parked()
   if Desk.is_over() or @has_night_ended() { return false }
 
-  _ = desk.changed.wait_until(@poll_interval, () => Desk.has_work() or Desk.is_over())
+  _ = desk.changed.wait_until(@poll_interval, () => Desk.has_newcomer() or Desk.is_over())
   @link.poll()
   true
+}
+
+// The number of the target to take now. If the night has an end, that's the first one that wouldn't
+// be refused, and those ahead of it are put off.
+fn Pilot.choose(edit self) -> Size? {
+  claim never uses Link.slew
+
+  end = @night_end else return Desk.peek(0)?.number
+  if @next_look is some(due) and @link.latest.time < due and not Desk.has_newcomer() { return none }
+
+  @next_look = none
+  var from: Size = 0
+  while not @has_night_ended() and Desk.peek(from) is some(job) {
+    refusal = @refusal(job) else return job.number
+    @put_off(job, refusal, end)
+    from = job.number + 1
+
+    // Searches for paths add up, and mustn't keep a cancel or the night's end waiting.
+    _ = tasks.yield_now()
+    @link.poll()
+  }
+
+  if from > 0 { @next_look = @link.latest.time + look_interval }
+  none
+}
+
+// Why `acquire` would refuse this target now, if it would.
+fn Pilot.refusal(self, job: Job) -> Refusal? {
+  Telemetry { time: now, position, .. } = @link.latest
+  _ = planner.plan(@site, position, job.target.coordinates, now, job.time_left()) catch refusal {
+    return if @would_parking_help(job.target, refusal) { none } else { refusal }
+  }
+
+  none
+}
+
+// Leaves a refused target to wait in its place, unless the mask hides it until the night's end.
+fn Pilot.put_off(self, job: Job, refusal: Refusal, end: Moment) {
+  known: Moment? = if job.stage is :waiting(in_view) { in_view } else { none }
+  match planner.next_in_view(@site, job.target.coordinates, @link.latest.time, end, known) {
+    some(in_view) => {
+      if known is none { Logbook.record(:waiting(job.target.name, refusal)) }
+      Desk.keep_waiting(job.number, in_view)
+    }
+    none => {
+      Logbook.record(:refused(job.target.name, :below_mask))
+      Desk.give_up(job.number, :hidden)
+    }
+  }
 }
 
 fn Pilot.has_night_ended(self) -> Bool { @night_end is some(end) and @link.latest.time >= end }
@@ -119,7 +172,7 @@ spec fn leads_to_park(site: Site, course: Course) -> Bool {
 fn Pilot.visit(edit self, job: Job) {
   var timer = Timer.new(job.time_left(), @night_end)
   parting = @observe(job.target, edit timer)
-  if @night_end is none {
+  end = @night_end else {
     if parting is :time_up { Logbook.record(:observed(job.target.name)) }
     if parting is :refused(refusal) { Logbook.record(:refused(job.target.name, refusal)) }
     return
@@ -129,11 +182,8 @@ fn Pilot.visit(edit self, job: Job) {
   match parting {
     // The track may have ended first, if the mount's report came late.
     :time_up => if Desk.hand_back(job.number) { Logbook.record(:observed(job.target.name)) }
-    :reached_mask => Desk.give_up(job.number, :hidden)
-    :refused(refusal) => {
-      Logbook.record(:refused(job.target.name, refusal))
-      if refusal == :below_mask { Desk.give_up(job.number, :hidden) }
-    }
+    :reached_mask => @put_off(job, :below_mask, end)
+    :refused(refusal) => @put_off(job, refusal, end)
     :aborted(:canceled) => if Desk.is_canceled() { Desk.give_up(job.number, :canceled) }
     :aborted(:night_ended) => {}
     :aborted(:missed | :fault(_)) | :out_of_tries => Desk.give_up(job.number, :failed)
@@ -192,11 +242,7 @@ fn Pilot.acquire(edit self, target: Target, edit timer: Timer) -> Plan {
     if @has_night_ended() { fail @abort(target.name, :night_ended) }
 
     plan = planner.plan(@site, position, target.coordinates, now, wanted) catch refusal {
-      // Tracking can lead into a gap in the mask that only the trail leads out of.
-      if refusal != :no_clear_path or not @would_parking_help(target) {
-        fail Parting.refused(refusal)
-      }
-
+      if not @would_parking_help(target, refusal) { fail Parting.refused(refusal) }
       @park()
       Logbook.record(:parked)
       timer.run_to(@link.latest.time)
@@ -217,8 +263,9 @@ fn Pilot.acquire(edit self, target: Target, edit timer: Timer) -> Plan {
   fail Parting.out_of_tries
 }
 
-fn Pilot.would_parking_help(self, target: Target) -> Bool {
-  if is_parked(@site, @link.latest) { return false }
+// Tracking can lead into a gap in the mask that only the trail leads out of.
+fn Pilot.would_parking_help(self, target: Target, refusal: Refusal) -> Bool {
+  if refusal != :no_clear_path or is_parked(@site, @link.latest) { return false }
   _ = planner.plan(
     @site,
     @site.park(),

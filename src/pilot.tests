@@ -546,3 +546,92 @@ test "a target that's missed three times in a row has failed" {
   fly(poll_interval: 13h, until: 1000h, () => {})
   expect report() == ["a: failed, 0 min"]
 }
+
+const below_mask = "it's below the horizon mask, or about to be"
+
+// An open field, with a mast in the south-east that a target on the equator passes behind.
+fn field_with_mast() -> Site {
+  mask: horizon.Mask = List.filled_by(360, azimuth => if azimuth == 120 { 30.0 } else { 0.0 })
+  Site { ..Place.open_field.site(), horizon: mask }
+}
+
+test "a target waits in its place until it has risen, but doesn't take the mount from another" {
+  Mount.move_to(Place.open_field.site())
+  queue("rising", -90.5, 0.0, 1m)
+  queue("hidden", 0.0, -80.0, 1m)
+  queue("up", -20.0, 30.0, 5m)
+  queue("later", -20.0, 40.0, 1m)
+  fly(until: 1h, () => {})
+  expect story().filter(line => line != "ends tracking") == [
+    "rising is waiting: {below_mask}",
+    "hidden refused: {below_mask}",
+    "slew to up, west",
+    "up is done",
+    "slew to rising, west",
+    "rising is done",
+    "slew to later, west",
+    "later is done",
+    "parked",
+  ]
+}
+
+test "a target is hidden if it rises just after the end, and waits if it rises just before" {
+  // It clears the mask and its margin after about 20m30s.
+  (length, first_line, outcome) = each(
+    (20m, "a refused: {below_mask}", "a: hidden, 0 min"),
+    (21m, "a is waiting: {below_mask}", "a: unfinished, 0 min"),
+  )
+  Mount.move_to(Place.open_field.site())
+  queue("a", -94.95, 0.0, 10m)
+  fly(until: length, () => {})
+  expect story()[0] == first_line and report() == [outcome]
+}
+
+test "a target that passes behind a mast waits, and then gets the rest of its time" {
+  Mount.move_to(field_with_mast())
+  queue("a", -54.0, 0.0, 6m)
+  fly(until: 1h, () => {})
+  expect story() == [
+    "slew to a, west",
+    "ends tracking",
+    "a has reached the horizon mask",
+    "a is waiting: {below_mask}",
+    "parked",
+    "slew to a, west",
+    "ends tracking",
+    "a is done",
+    "parked",
+  ]
+}
+
+test "a target that sets is refused at once, even if another is ready to take the mount" {
+  Mount.move_to(Place.open_field.site())
+  queue("rising", -90.3, 0.0, 1h)
+  queue("setting", 89.0, 0.0, 1h)
+  fly(until: 10m, () => {})
+  expect report() == ["rising: unfinished, 5 min", "setting: hidden, 2 min"]
+}
+
+test "a target with no path to it waits, and is hidden once it has set" {
+  Mount.move_to(Place.tall_tree.site())
+  queue("a", 97.5, 20.0, 1m)
+  fly(poll_interval: 30s, until: 2h, () => {})
+  expect story() == [
+    "a is waiting: no path to it was found that stays above the horizon mask",
+    "a refused: {below_mask}",
+  ]
+}
+
+test "a cancel while the mount waits only pauses the queue" {
+  Mount.move_to(Place.open_field.site())
+  queue("a", -90.5, 0.0, 1m)
+  fly(until: 1h, () => {
+    _ = tasks.sleep(30s)
+    Desk.cancel()
+    _ = tasks.sleep(10m)
+    expect story() == ["a is waiting: {below_mask}"] and Desk.count() == 1
+    Desk.resume()
+  })
+
+  expect report() == ["a: done, 1 min"]
+}

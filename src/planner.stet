@@ -399,3 +399,49 @@ fn past_imminent_flip(site: Site, target: Coordinates, time: Moment) -> Moment {
   left = angle_to_flip(site.hour_angle(target, time))
   if left < shortest_track { time + sky.time_to_turn(left) } else { time }
 }
+
+// A target takes longer than this to cross a patch.
+const view_step = 20s
+
+fn is_in_view(site: Site, target: Coordinates, time: Moment) -> Bool {
+  claim any goal: Axes {
+    points_at(site, goal, target, time) and result == site.is_clear(patch_of(goal))
+  }
+
+  (wrap, swing) = site.axes_for(site.hour_angle(target, time), target.declination)
+  site.is_clear(patch_of(Axes { wrap, swing }))
+}
+
+// About the first time from `now` until `end` when the mask doesn't hide the target. The next 15 s
+// don't count, since a target that's hidden so soon is refused. `known` is an earlier answer.
+pub fn next_in_view(
+  site: Site,
+  target: Coordinates,
+  now: Moment,
+  end: Moment,
+  known: Moment?,
+) -> Moment? {
+  claim if result is some(time) and result != known {
+    min(now, end) <= time <= end and is_in_view(site, target, time)
+  }
+
+  // If there's none, the target is never in view for as long as 20 s.
+  claim every start: Moment {
+    if result is none and now <= start <= end {
+      any time: Moment {
+        start <= time <= min(start + 20s, end) and not is_in_view(site, target, time)
+      }
+    }
+  }
+
+  claim terminates
+
+  var time = min(now + 15s, end)
+  if known is some(later) and later >= time { return later }
+  while not is_in_view(site, target, time) {
+    if time == end { return none }
+    time = min(time + view_step, end)
+  }
+
+  time
+}
