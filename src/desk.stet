@@ -145,7 +145,9 @@ fn Orders.must_park(self) -> Bool { @is_cancel_pending or @closing == :at_once }
 
 // The first queued target whose number is `from` or more, unless the queue is held.
 fn Orders.peek(self, from: Size) -> Job? {
-  if @is_paused or @must_park() { return none }
+  claim if @is_paused or @must_park() { result is none }
+
+  if @is_paused or @is_cancel_pending or @closing == :at_once { return none }
   @jobs.get(first_queued(@jobs, max(from, @head)))
 }
 

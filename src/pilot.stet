@@ -79,7 +79,7 @@ fn Pilot.take_turn(edit self) -> Bool {
   claim if not result { is_parked(@site, @link.latest) }
 
   // With no target to go to, as after a cancel, the turn takes the mount to park and nowhere else.
-  claim Desk.next_target returned some(_) or Pilot.note_parked called
+  claim last Pilot.choose returned some(_) or Pilot.note_parked called
   claim before Link.slew(_, _, course) {
     Desk.next_target returned some(_) or leads_to_park(old @site, course)
   }
@@ -90,7 +90,8 @@ fn Pilot.take_turn(edit self) -> Bool {
   }
 
   if not is_parked(@site, @link.latest) {
-    @park()
+    @park(may_turn_back: @night_end is not none)
+    if not is_parked(@site, @link.latest) { return true }
     Logbook.record(:parked)
   }
 
@@ -398,9 +399,10 @@ fn Pilot.poll_or_cancel(edit self) {
   if not desk.changed.wait_until(@poll_interval, () => Desk.must_park()) { @link.poll() }
 }
 
-// Nothing interrupts this, and it doesn't return until the mount reports that it's parked.
-fn Pilot.park(edit self) {
-  claim is_parked(@site, @link.latest)
+// Doesn't return until the mount reports that it's parked, unless it may turn back and there's a
+// target to take. Parking can take longer than the minute in which the mount has to set off.
+fn Pilot.park(edit self, may_turn_back: Bool = false) {
+  claim is_parked(@site, @link.latest) or (may_turn_back and last Pilot.choose returned some(_))
   claim before Link.slew(_, _, course) { leads_to_park(old @site, course) }
 
   Logbook.record(:parking)
@@ -412,6 +414,7 @@ fn Pilot.park(edit self) {
     var watch = @set_off(Course { approach: way_back }, way_back)
     var progress = watch.assess(@link.latest)
     while progress == :under_way {
+      if may_turn_back and not has_warned and @choose() is not none { return }
       @poll()
       progress = watch.assess(@link.latest)
     }

@@ -635,3 +635,45 @@ test "a cancel while the mount waits only pauses the queue" {
 
   expect report() == ["a: done, 1 min"]
 }
+
+// The cables make the mount turn the long way to this target, and back, which takes 75 s.
+fn queue_the_long_way_round() {
+  Mount.move_to(Place.twisted_cables.site())
+  queue("far", -30.0, 50.0, 1s)
+}
+
+fn wait_for(activity: Str) {
+  while Logbook.latest().activity != activity { _ = tasks.sleep(1s) }
+}
+
+test "a mount that's parking to wait turns back for a target that comes into reach" {
+  queue_the_long_way_round()
+  queue("rising", -74.6, 0.0, 1m)
+  fly(until: 1h, () => {
+    wait_for("parking")
+    _ = tasks.sleep(40s)
+    expect Logbook.latest().activity.ends_with(" rising")
+  })
+
+  expect story().filter(line => line == "parked" or line.contains("rising"))
+    == ["rising is waiting: {below_mask}", "slew to rising, west", "rising is done", "parked"]
+}
+
+test "a mount doesn't turn back after a cancel or a stall, or in a night with no end" {
+  stop = each(some(Stop.cancel), :stall, none)
+  queue_the_long_way_round()
+  fly(until: stop.map(_ => 1h), () => {
+    wait_for("parking")
+    if stop == :cancel {
+      Desk.cancel()
+      Desk.resume()
+    }
+
+    if stop == :stall { Mount.knock(0) }
+    _ = tasks.sleep(2s)
+    queue("next", -60.0, 50.0, 1s)
+  })
+
+  expect story().filter(line => line == "parked" or line.ends_with("is done"))
+    == ["far is done", "parked", "next is done", "parked"]
+}
