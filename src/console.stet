@@ -46,6 +46,9 @@ fn list_queue() {
 
 // Ends the logbook, once the pilot has finished.
 pub fn sign_off() {
+  claim Logbook.report.calls.size == if Desk.night_end returned some(_) { 1 } else { 0 }
+  claim before Logbook.report(jobs) { last Desk.all_jobs returned added and jobs == added }
+
   left = Desk.count()
   if Desk.night_end() is not none {
     Logbook.report(Desk.all_jobs())

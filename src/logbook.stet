@@ -84,9 +84,14 @@ fn Pages.complain(edit self, text: Str) {
 // The report has the last word on what was a setback, since a target that was cut short may have
 // been done later. Nothing is written after it, so no target is said to be queued but left out.
 fn Pages.report(edit self, jobs: [Job]) {
-  for job in jobs { @answer(job.report_line()) }
+  claim @unshown == old @unshown + jobs.map(job => Entry.answer(job.report_line()))
+  claim @is_clean()
+    == (not old @had_complaint and jobs.all(job => job.outcome() is :done | :canceled | :dropped))
+
+  @unshown.append(jobs.map(job => Entry.answer(job.report_line())))
   @had_setback = jobs.any(job => job.outcome().is_setback)
   @has_reported = true
+  written.wake_all()
 }
 
 fn Pages.write(edit self, take entry: Entry) {

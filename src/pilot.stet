@@ -79,7 +79,10 @@ fn Pilot.take_turn(edit self) -> Bool {
   claim if not result { is_parked(@site, @link.latest) }
 
   // With no target to go to, as after a cancel, the turn takes the mount to park and nowhere else.
-  claim last Pilot.choose returned some(_) or Pilot.note_parked called
+  // It may be left on its way there, if a target has just been chosen for the next turn.
+  claim Desk.next_target returned some(_)
+    or Pilot.note_parked called
+    or last Pilot.choose returned some(_)
   claim before Link.slew(_, _, course) {
     Desk.next_target returned some(_) or leads_to_park(old @site, course)
   }
@@ -309,6 +312,10 @@ fn Pilot.slew(edit self, departure: Departure, way_back: Path, edit timer: Timer
     Slew.begin called
       and (course == departure.plan.course and Link.slew never called
         or leads_to_park(old @site, course))
+  }
+
+  claim before Link.slew(line, _, course) {
+    line.latest == old @link.latest or leads_to_park(old @site, course)
   }
 
   claim Slew.begin.calls.size == 1

@@ -7,6 +7,10 @@ pub type Timer {
   pub readonly started: Moment? = none,
   pub readonly elapsed: Duration = 0s,
 }
+  claim @elapsed == 0s or (@elapsed > 0s and @started is not none)
+  claim if @elapsed > 0s and @started is some(started) and @night_end is some(end) {
+    @elapsed <= end - started
+  }
 
 pub fn Timer.new(wanted: Duration, night_end: Moment?) -> Timer { Timer { wanted, night_end } }
 
