@@ -184,8 +184,12 @@ fn Pilot.visit(edit self, job: Job) {
 
   Desk.credit(job.number, timer.elapsed)
   match parting {
-    // The track may have ended first, if the mount's report came late.
-    :time_up => if Desk.hand_back(job.number) { Logbook.record(:observed(job.target.name)) }
+    // The track or the night may have ended first, between two of the mount's reports.
+    :time_up => if Desk.hand_back(job.number) {
+      Logbook.record(:observed(job.target.name))
+    } else if @has_night_ended() {
+      Logbook.record(:aborting(job.target.name, :night_ended))
+    }
     :reached_mask => @put_off(job, :below_mask, end)
     :refused(refusal) => @put_off(job, refusal, end)
     :aborted(:canceled) => if Desk.is_canceled() { Desk.give_up(job.number, :canceled) }
@@ -218,7 +222,10 @@ fn Pilot.observe(edit self, target: Target, edit timer: Timer) -> Parting {
     trouble = @track(plan.course, due)
     timer.run_to(min(@link.latest.time, plan.ends))
     if trouble is some(reason) { return @abort(target.name, reason) }
-    if @link.latest.time >= due or @has_night_ended() { continue }
+
+    // In a night with an end, a target is owed the rest of its time if its track ended first.
+    is_time_up = @link.latest.time >= due and (@night_end is none or plan.ends >= due)
+    if is_time_up or @has_night_ended() { continue }
 
     Logbook.record(:track_ended(target.name, plan.limit))
     if plan.limit == :horizon { return :reached_mask }

@@ -8,6 +8,7 @@ import ./logbook { Pages }
 import ./protocol { Mount }
 import ./samples { Place }
 import ./simulator { MountClock, Simulator }
+import ./sky
 
 const dusk = Moment.from_seconds(1_800_000_000)
 
@@ -539,6 +540,7 @@ test "a target isn't done if it set before its time was up, however late the rep
   queue("setting", 73.5, 0.0, 100s)
   fly(poll_interval: 2m, until: 1h, () => {})
   expect report() == ["setting: hidden, 0 min"] and Desk.all_jobs()[0].had > 0s
+  expect story().has("setting has reached the horizon mask")
 }
 
 test "a target that's missed three times in a row has failed" {
@@ -676,4 +678,131 @@ test "a mount doesn't turn back after a cancel or a stall, or in a night with no
 
   expect story().filter(line => line == "parked" or line.ends_with("is done"))
     == ["far is done", "parked", "next is done", "parked"]
+}
+
+test "the mount sets off within a minute of a target coming into reach" {
+  seconds = each(0, 3, 7, 50, 150)
+  (place, hour_angle, declination) =
+    each((Place.open_field, -90.0, 0.0), (:garden, -27.5, -10.0), (:short_cables, 29.8, 60.0))
+  site = place.site()
+  Mount.move_to(site)
+  queue("a", hour_angle - F64(seconds) / 240.0, declination, 1s)
+  target = Desk.all_jobs()[0].target.coordinates
+  var in_reach = dusk
+  while not can_reach(site, target, in_reach) { in_reach += 1s }
+
+  fly(poll_interval: 2s, until: 1h, () => {})
+  times = Logbook.take_unshown().filter_map(entry => match entry {
+    :event(time, :waiting(..) | :slew_began(_)) => some(time)
+    else => none
+  })
+
+  expect times is [_, set_off] and in_reach - 1s <= set_off <= in_reach + 1m
+}
+
+fn can_reach(site: Site, target: sky.Coordinates, time: Moment) -> Bool {
+  _ = planner.plan(site, site.park(), target, time, 1s) catch _ { return false }
+  true
+}
+
+// How long the log says that this target has had, and in how many stretches.
+fn time_by_log(entries: [logbook.Entry], name: Str) -> (Duration, Int) {
+  var total = 0s, stretches = 0, since: Moment? = none
+  for entry in entries {
+    :event(time, event) = entry else continue
+    match event {
+      :slew_ended(_, target, :tracking) if target == name => since = since else time
+      :aborting(_, :missed) => {}
+      :observed(_) | :waiting(..) | :refused(..) | :aborting(..) | :gave_up(_) => {
+        if since.take() is some(start) {
+          total += time - start
+          stretches += 1
+        }
+      }
+      else => {}
+    }
+  }
+
+  (total, stretches)
+}
+
+// Targets on the equator, most of which soon come into reach or go out of it.
+table Sight | hour_angle: F64 {
+  rising    | -89.5
+  mast      | -53.8
+  high      | -20.0
+  meridian  | -1.5
+  setting   | 89.2
+  below     | 150.0
+}
+
+type NightStep = add(Sight, Seconds) | wait(Seconds) | drop(Seconds) | cancel | resume | stall
+type NightSteps = List<NightStep> where it.size <= 12
+
+test "any night with an end keeps the rules, and the report is true of its log" (
+  steps: NightSteps,
+  length: Seconds,
+) {
+  set_time_limit(120s)
+  Mount.move_to(Site { ..field_with_mast(), wrap_limit_arcsec: each(320_400, 648_000) })
+  (until, poll_interval) = (1s + 8s * length, 5s)
+  var asked = List<Duration>()
+  fly(poll_interval, until, () => {
+    for step in steps {
+      match step {
+        :add(sight, seconds) => {
+          queue("{asked.size}", sight.hour_angle, 0.0, 1s + 2s * seconds)
+          asked.push(1s + 2s * seconds)
+        }
+        :wait(seconds) => _ = tasks.sleep(1s * seconds)
+        :drop(number) => _ = Desk.drop("{number % 4}")
+        :cancel => Desk.cancel()
+        :resume => Desk.resume()
+        :stall => Mount.knock(0)
+      }
+    }
+  })
+
+  entries = Logbook.take_unshown()
+  for entry in entries {
+    if entry is :event(time, :slew_began(_) | :slew_ended(_, _, :tracking)) {
+      expect time < dusk + until
+    }
+  }
+
+  jobs = Desk.all_jobs()
+  expect jobs.size == asked.size
+  for number, job in jobs {
+    (logged, stretches) = time_by_log(entries, "{number}")
+    expect job.target.name == "{number}"
+    expect min(logged, asked[number]) - poll_interval * stretches <= job.had
+    expect job.had <= min(logged, asked[number])
+    if job.outcome() == :done { expect job.had == asked[number] }
+    if job.outcome() == :failed { expect steps.has(:stall) }
+    if job.outcome() == :canceled { expect steps.has(:cancel) }
+  }
+}
+
+test "whatever the line loses or delays, the mount is only sent to park after the night's end" {
+  set_time_limit(120s)
+  Mount.move_to(Place.open_field.site())
+  queue("rising", -89.95, 0.0, 1h)
+  queue("up", -60.0, 80.0, 10s)
+  simulate(() => fly(poll_interval: 10s, until: 1m, () => {}))
+  var has_ended = false
+  for call in Mount.exchange.calls {
+    expect not (has_ended and call.args.line.contains("TRACK"))
+    if call.result is :ok(line) and protocol.parse_reply(line) is some(reply) {
+      has_ended = has_ended or reply.telemetry.time >= dusk + 1m
+    }
+  }
+
+  expect report()[0] == "rising: unfinished, 0 min"
+}
+
+test "a target whose time is up just after the night's end is said to be stopped" {
+  queue("a", -20.0, 0.0, 50s)
+  fly(poll_interval: 1m, until: 100s, () => {})
+  expect story()[2..] == ["a stopped: the night has ended", "parked"]
+  expect report() == ["a: unfinished, 0 min"]
 }
