@@ -23,7 +23,7 @@
 - The mask is checked with a margin of 0.1°, which covers the positions between samples. So a target up to 0.2° from the mask may be refused.
 - A slew takes the shortest clear route of a few: direct, by the pole, or over the zenith. If none is clear, it takes a detour that turns one axis at a time, on a grid with a line every 2° and lines through its start, its goal and the wrap limits. The grid reaches a turn beyond the start and the goal. If there's no detour either, but there's a route from park, the mount parks first.
 - To park, the mount takes one of those few routes. If none is clear, it goes back the way it came if that takes at most 90 s, and otherwise by a detour. It only goes back a longer way if there's no detour.
-- A way that's narrower than that grid can be missed. So a target may be refused though it could be reached, as when it's in or beyond a gap of the mask that's only a few degrees wide.
+- A way that's narrower than that grid can be missed, since a finer search would take seconds. So a target may be refused though it could be reached, as when it's in or beyond a gap of the mask that's only a few degrees wide.
 - A slew aims at where its target will be when the mount arrives, but no more than about 5 minutes ahead. After a longer one, the mount catches up.
 - The mount turns the shorter way, unless the cables forbid it or would end the track before the target's time is up. If a track does reach the wrap limit, a fresh slew unwinds the cables, or else the target is refused.
 - A flip falls due at the meridian, with no tracking past it. A target that would cross within 10 s of the mount's arrival is met just after it has. One that would reach the mask or the wrap limit that soon is refused.
@@ -38,17 +38,16 @@
 - Alt with a letter counts as Esc, since a terminal sends it that way.
 - After a signal, the program has 15 minutes to park the mount and get its last output read. A second SIGINT ends the program at once.
 - Times are shown in UTC.
-- `--quiet` leaves out every line of the timed log, warnings about the mount included, and nothing else.
+- `--quiet` leaves out the warnings about the mount too, since they're in the timed log.
 
 ### With `--until`
-- The end has to be after the start, by 24 hours at most. It goes by the mount's clock, and is acted on at the mount's first report from then on. The mount parks, and the program leaves, even if the queue is paused or input is open.
+- The end goes by the mount's clock, and is acted on at the mount's first report from then on. The mount parks, and the program leaves, even if the queue is paused or input is open.
 - A free mount takes the first queued target that it wouldn't refuse now, counting one that it has to park first to reach. That target keeps the mount until it's done or cut short.
 - A target that would be refused keeps its place, and the log says why, once for each wait, even if the reason changes. It's refused for good as soon as the mask is found to hide it until the end. That's judged every 20 s of the night, from 15 s ahead, so a shorter glimpse may not count.
 - With nothing to take, the mount parks. It looks again whenever a target is added, and every 10 s. It does so on the way to park too, and turns back for a target, unless it's parking for a cancel, a fault or the end.
 - A target that's cut short by the mask, the cables or a refused flip returns to its old place. Its time stops where its track ended, until it's tracked again. A slew that unwinds the cables counts as a flip.
 - If a track ends before the target's time is up, and the program only learns of it afterward, the target isn't done. It returns to the queue for the rest.
 - `list` rounds each target's time left up to a second. `drop` removes a waiting target, and `finish` and the end of input wait for one. A cancel while the mount waits, or parks to wait, only pauses the queue.
-- The report has a line for each target that was added, in that order, unless the output is lost. Its time is rounded down to minutes, and leaves out parking after an abort, and anything after the end.
+- The report is in the order that the targets were added. Its times are rounded down to minutes, and leave out parking after an abort, and anything after the end.
 - If both a cancel and a `quit` or a signal stop a target, the first decides between `canceled` and `unfinished`. A target that's stopped during a flip isn't `done`, even if its time ran out in that flip.
 - The report is the last output. A line that's read after it gets no answer, and adds nothing.
-- The exit code is 1 if a line was refused, or a target is `hidden`, `failed` or `unfinished`, and otherwise 0.

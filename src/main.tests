@@ -5,6 +5,7 @@ import server/scenarios { CommandResult, HostProcess, run_command, start_command
 
 const garden: [u8] = embed "../examples/garden.json"
 const tonight: [u8] = embed "../examples/tonight.txt"
+const all_night: [u8] = embed "../examples/all-night.txt"
 const evening = "site.json --start 2027-01-07T20:00:00Z"
 const andromeda = "add M31 00:42:44 +41:16:09 30m"
 
@@ -386,5 +387,15 @@ test "list shows the time that a waiting target has left, and drop removes it" w
       "Behind the mast: dropped, 4 min",
       "Rising: dropped, 0 min",
     ]
+  })
+}
+
+test "the example of a whole night observes all four targets" with scenarios {
+  with_site(() => {
+    night = "--start 2027-01-07T18:00:00Z --until 2027-01-08T07:00:00Z"
+    result = run_command("site.json {night} --speed 3600", input: all_night)
+    expect result.exit_code == 0
+      and last_lines(result.stdout, 4)
+        == ["M42: done, 60 min", "M81: done, 60 min", "M51: done, 60 min", "M13: done, 60 min"]
   })
 }

@@ -33,6 +33,23 @@ awk '$2 == "slew" && $4 == "to" { if (open) exit 1; open = $3 }
      $2 == "slew" && $4 == "ended:" { if (open != $3) exit 1; open = 0 }
      END { if (open) exit 1 }' out || fail "a slew didn't end exactly once"
 
+# The same targets in the longest night. Each is reported once, in order, as its log has it.
+code=0
+observe --until 2027-01-08T20:00:00Z --speed 3600 < targets > out || code=$?
+[ "$code" = 1 ] || fail "expected exit code 1, but got $code"
+sed -n 's/: [a-z]*, 0 min$//p' out > reported
+cut -d ' ' -f 2 targets | cmp -s - reported || fail 'expected a line for each target'
+[ "$(grep -c ': done, ' out)" = "$(grep -c ' is done$' out)" ] || fail 'the wrong number are done'
+[ "$(grep -c ': hidden, ' out)" = "$(grep -c ' refused: ' out)" ] || fail 'the wrong number are hidden'
+[ "$(grep -c ': done, ' out)" -ge 200 ] || fail 'expected the targets that rise later to be done'
+
+# The night ends though the input never does, and no target is queued but left out of the report.
+code=0
+yes 'add M31 00:42:44 +41:16:09 5h' \
+  | observe --until 2027-01-07T20:30:00Z --speed 3600 --quiet > out || code=$?
+[ "$code" = 1 ] || fail "expected exit code 1, but got $code"
+[ "$(grep -c '^queued' out)" = "$(grep -c ': unfinished, ' out)" ] || fail 'a target was left out'
+
 # SIGTERM while tracking parks the mount first.
 echo 'add M31 00:42:44 +41:16:09 5h' > targets
 : > out
