@@ -425,11 +425,6 @@ spec fn is_soon_hidden(site: Site, target: Coordinates, start: Moment, end: Mome
   }
 }
 
-proof fn hidden_at(site: Site, target: Coordinates, start: Moment, end: Moment, time: Moment) {
-  require start <= time <= end, time - start <= 20s, is_seen(site, target, time, is_clear: false)
-  claim is_soon_hidden(site, target, start, end)
-}
-
 // About the first time from `now` until `end` when the mask doesn't hide the target. The next 15 s
 // don't count, since a target that's hidden so soon is refused. `known` is an earlier answer.
 pub fn next_in_view(
@@ -455,12 +450,6 @@ pub fn next_in_view(
   while not is_in_view(site, target, time) {
     invariant every start: Moment {
       if now <= start and time - start > 20s { is_soon_hidden(site, target, start, end) }
-    }
-
-    prove every start: Moment {
-      if start <= time and time - start <= 20s { is_soon_hidden(site, target, start, end) }
-    } by {
-      hidden_at(site, target, start, end, time)
     }
 
     if time == end { return none }
