@@ -82,7 +82,7 @@ fn Pilot.take_turn(edit self) -> Bool {
   // It may be left on its way there, if a target has just been chosen for the next turn.
   claim Desk.next_target returned some(_)
     or Pilot.note_parked called
-    or last Pilot.choose returned some(_)
+    or (@night_end is not none and last Pilot.choose returned some(_))
   claim before Link.slew(_, _, course) {
     Desk.next_target returned some(_) or leads_to_park(old @site, course)
   }
