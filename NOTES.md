@@ -1,7 +1,8 @@
 # Notes
 
 ## Open questions
-- **Should a target whose turn never came be called `hidden`?** A target is only looked at when the mount is free and can take none that's ahead of it, as without `--until`. So one that never rises, but is queued behind a target that lasts until the end, is reported as `unfinished`.
+- **Should `break` lift an earlier cancel?** Here it doesn't, by rule 5. A queue that a cancel or a fault has paused, before a break or during it, stays paused when the break is over, until `resume`. As in any pause, `add` says so, and `finish` and the end of input leave without waiting.
+- **May a slew that a break has stopped turn back before it has parked?** Here it doesn't, by rule 4. So if the break is over sooner than that, the mount goes on once it has parked, which can be more than 15 s later.
 
 ## Rules that must always hold
 1. The cables never wind past their limit.
@@ -12,6 +13,8 @@
 6. Once the night's end has come, the mount goes nowhere but to park.
 7. Every target that I added is in the report exactly once, and is only called done if it has had all its time.
 8. Waiting never gets round the cables, the mask, the pier side or my cancel.
+9. During a break, the mount goes nowhere but to park.
+10. A break takes nothing from the time that a target is owed, and doesn't count as time that it has had.
 
 ## Other rules
 - The sign rule: a negative hour angle puts the telescope on the west side of the pier, and zero or more puts it on the east, in both hemispheres. So a target that never sets also needs a flip where it passes under the pole.
@@ -30,7 +33,7 @@
 - If the cables or the want of a path keep the mount from a target that crosses the meridian within 5 minutes, it's met from the other side, just after it has crossed.
 - A target's time runs from when it's first tracked, and includes its flips. A flip that has begun is finished, even if the time runs out meanwhile.
 - Without `--until`, a refused target, or one that has set, is dropped and the queue goes on. The mount parks when the queue is empty.
-- A cancel while tracking parks too, and the canceled target isn't queued again. Nothing interrupts parking, except as below for a mount that had nothing to take.
+- A cancel while tracking parks too, and the canceled target isn't queued again. Nothing interrupts parking, except as below for a mount that had nothing to take, or whose break is over.
 - A mount that stalls, leaves its path or loses its target is treated as a cancel. So is one that's still slewing at its deadline, which is 5 s more than twice the time that it would take to slew the whole course, track included, or else the start of the track if that's later.
 - A mount that arrives after its track is over parks, and the target is tried again. After three tries in a row, counting any trip to park for a better start, the target is dropped and the queue goes on.
 - If the input ends while the queue is paused, the program leaves. Without `--until`, it says how many targets were left.
@@ -44,10 +47,20 @@
 - The end goes by the mount's clock, and is acted on at the mount's first report from then on. The mount parks, and the program leaves, even if the queue is paused or input is open.
 - A free mount takes the first queued target that it wouldn't refuse now, counting one that it has to park first to reach. That target keeps the mount until it's done or cut short.
 - A target that would be refused keeps its place, and the log says why, once for each wait, even if the reason changes. It's refused for good as soon as the mask is found to hide it until the end. That's judged every 20 s of the night, from 15 s ahead, so a shorter glimpse may not count.
+- A target whose turn never came is `unfinished`, even if it never rose.
 - With nothing to take, the mount parks. It looks again whenever a target is added, and every 10 s. It does so on the way to park too, and turns back for a target, unless it's parking for a cancel, a fault or the end.
 - A target that's cut short by the mask, the cables or a refused flip returns to its old place. Its time stops where its track ended, until it's tracked again. A slew that unwinds the cables counts as a flip.
 - If a track ends before the target's time is up, and the program only learns of it afterward, the target isn't done. It returns to the queue for the rest.
 - `list` rounds each target's time left up to a second. `drop` removes a waiting target, and `finish` and the end of input wait for one. A cancel while the mount waits, or parks to wait, only pauses the queue.
 - The report is in the order that the targets were added. Its times are rounded down to minutes, and leave out parking after an abort, and anything after the end.
-- If both a cancel and a `quit` or a signal stop a target, the first decides between `canceled` and `unfinished`. A target that's stopped during a flip isn't `done`, even if its time ran out in that flip.
+- If both a cancel and a `quit` or a signal stop a target, the first decides between `canceled` and `unfinished`. A target that's stopped during a flip, other than by a break, isn't `done`, even if its time ran out in that flip.
 - The report is the last output. A line that's read after it gets no answer, and adds nothing.
+
+### Breaks
+- A break's time is counted from the mount's first report after the command, so it's never short. Its answer rounds the time up to a second, as `list` does.
+- A bad TIME is complained of ahead of a missing `--until`. A TIME of several words is a bad one.
+- The target is back in the queue before the next line is read, with its time counted up to the mount's last report. If the mount was parking to get a fresh start at it, that trip isn't counted. If its time has run out, as in a flip, it's `done`.
+- A target that a cancel, a fault, a `quit` or the night's end has already stopped isn't brought back by a break. A cancel after the break only pauses the queue.
+- No target is looked at during a break, so one that sets in a break that lasts until the end is `unfinished`.
+- If a break is over before the mount has parked, the mount turns back for a target, unless it's parking to end a slew, to get a fresh start, or for a cancel or a fault.
+- `resume` ends both a break and a pause. The log only says `the break is over` when a break's time is up.
