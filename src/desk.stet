@@ -4,6 +4,9 @@ import ./job { Job, NotDone, Target }
 
 type Closing = not_yet | when_idle | at_once
 
+// The target that has the mount.
+type Holder = nobody | target(number: Size)
+
 // `jobs` has every target that was added. Those that are queued are the queue, and `head` is the
 // first of them, if there are any.
 //
@@ -12,6 +15,7 @@ type Closing = not_yet | when_idle | at_once
 pub type Orders {
   jobs: List<Job> = [],
   head: Size = 0,
+  holder: Holder = :nobody,
   is_cancel_pending: Bool = false,
   is_paused: Bool = false,
   closing: Closing = :not_yet,
@@ -20,6 +24,7 @@ pub type Orders {
   claim every number, job in @jobs { job.number == number }
   claim @head <= @jobs.size and every number in 0..@head { not @jobs[number].is_queued() }
   claim @head == @jobs.size or @jobs[@head].is_queued()
+  claim if @holder is :target(number) { number < @jobs.size }
 
   // No target is ever forgotten, or changes its place.
   claim every method {
@@ -47,6 +52,7 @@ pub shared port Desk = Orders {
   peek,
   next_target,
   credit,
+  end_visit,
   hand_back,
   keep_waiting,
   give_up,
@@ -151,7 +157,7 @@ fn Orders.peek(self, from: Size) -> Job? {
   @jobs.get(first_queued(@jobs, max(from, @head)))
 }
 
-// Takes that target out of the queue.
+// Takes that target out of the queue, and gives it the mount.
 fn Orders.next_target(edit self, from: Size = 0) -> Job? {
   claim if old @is_paused or (old self).must_park() {
     result is none
@@ -164,14 +170,19 @@ fn Orders.next_target(edit self, from: Size = 0) -> Job? {
 
   number = (try @peek(from)).number
   @give_up(number, :unfinished)
+  @holder = :target(number)
   @jobs[number]
 }
 
-fn Orders.credit(edit self, number: Size, time: Duration) {
+// Adds to the time that the target with the mount has had.
+fn Orders.credit(edit self, time: Duration) {
   claim @is_paused == old @is_paused and @must_park() == (old self).must_park()
 
-  @jobs[number].credit(time)
+  if @holder is :target(number) { @jobs[number].credit(time) }
 }
+
+// The pilot has left its target.
+fn Orders.end_visit(edit self) { @holder = :nobody }
 
 // Returns true if the target is done. Otherwise it's back in its old place in the queue.
 fn Orders.hand_back(edit self, number: Size) -> Bool {

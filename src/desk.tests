@@ -39,8 +39,8 @@ test "finish waits for the queue, and quit doesn't" {
 test "a target that comes back has its old place, and the time that it has left" {
   var orders = orders_for(["a", "b", "c"])
   expect orders.next_target(1)?.target.name == "b"
+  orders.credit(20s)
   expect orders.next_target()?.target.name == "a"
-  orders.credit(1, 20s)
   orders.keep_waiting(1, Moment.epoch())
   expect orders.waiting().map(job => (job.number, job.time_left())) == [(1, 40s), (2, 1m)]
 

@@ -176,13 +176,13 @@ spec fn leads_to_park(site: Site, course: Course) -> Bool {
 fn Pilot.visit(edit self, job: Job) {
   var timer = Timer.new(job.time_left(), @night_end)
   parting = @observe(job.target, edit timer)
+  Desk.end_visit()
   end = @night_end else {
     if parting is :time_up { Logbook.record(:observed(job.target.name)) }
     if parting is :refused(refusal) { Logbook.record(:refused(job.target.name, refusal)) }
     return
   }
 
-  Desk.credit(job.number, timer.elapsed)
   match parting {
     // The track or the night may have ended first, between two of the mount's reports.
     :time_up => if Desk.hand_back(job.number) {
@@ -219,8 +219,8 @@ fn Pilot.observe(edit self, target: Target, edit timer: Timer) -> Parting {
   loop {
     plan = @acquire(target, edit timer) catch parting { return parting }
     due = timer.start(@link.latest.time)
-    trouble = @track(plan.course, due)
-    timer.run_to(min(@link.latest.time, plan.ends))
+    trouble = @track(plan, due, edit timer)
+    @count_time(edit timer, plan.ends)
     if trouble is some(reason) { return @abort(target.name, reason) }
 
     // In a night with an end, a target is owed the rest of its time if its track ended first.
@@ -256,7 +256,7 @@ fn Pilot.acquire(edit self, target: Target, edit timer: Timer) -> Plan {
       if not @would_parking_help(target, refusal) { fail Parting.refused(refusal) }
       @park()
       Logbook.record(:parked)
-      timer.run_to(@link.latest.time)
+      @count_time(edit timer)
       continue
     }
 
@@ -265,7 +265,7 @@ fn Pilot.acquire(edit self, target: Target, edit timer: Timer) -> Plan {
     departure = Departure { number: @slews, target: target.name, plan, wanted_until }
     match @slew(departure, way_back, edit timer) {
       :tracking => return plan
-      :parked(:missed) => timer.run_to(@link.latest.time)
+      :parked(:missed) => @count_time(edit timer)
       :parked(reason) => fail Parting.aborted(reason)
     }
   }
@@ -340,10 +340,10 @@ fn Pilot.slew(edit self, departure: Departure, way_back: Path, edit timer: Timer
 
   slew = Slew.begin(departure)
   watch = @set_off(departure.plan.course, way_back)
-  trouble = @approach(watch)
+  trouble = @approach(watch, edit timer)
 
   // A flip counts toward the target's time, but parking after an abort doesn't.
-  timer.run_to(@link.latest.time)
+  @count_time(edit timer)
   some(reason) = trouble else {
     slew.end_tracking(@link.latest)
     return :tracking
@@ -356,7 +356,7 @@ fn Pilot.slew(edit self, departure: Departure, way_back: Path, edit timer: Timer
 }
 
 // Waits for the mount to be on its target. Returns the reason if it has to give up.
-fn Pilot.approach(edit self, take watch: Watch) -> Abort? {
+fn Pilot.approach(edit self, take watch: Watch, edit timer: Timer) -> Abort? {
   claim if result is none {
     @link.latest.motion == :tracking
       and (old watch).course.is_tracking_at(@link.latest.time)
@@ -369,6 +369,7 @@ fn Pilot.approach(edit self, take watch: Watch) -> Abort? {
 
   while not Desk.must_park() {
     if @has_night_ended() { return :night_ended }
+    @count_time(edit timer)
     match watch.assess(@link.latest) {
       :under_way => @poll_or_cancel()
       :on_target => return none
@@ -382,12 +383,13 @@ fn Pilot.approach(edit self, take watch: Watch) -> Abort? {
 
 // Follows the target until `end`, or until the track or the night ends. Returns the reason if it
 // has to give up.
-fn Pilot.track(edit self, course: Course, end: Moment) -> Abort? {
+fn Pilot.track(edit self, plan: Plan, end: Moment, edit timer: Timer) -> Abort? {
   claim if last Desk.must_park returned true { result == :canceled }
   claim before Link.poll(_) { has_looked_for_cancel() }
 
-  var watch = Watch.new(course, @link.latest)
+  var watch = Watch.new(plan.course, @link.latest)
   while not Desk.must_park() {
+    @count_time(edit timer, plan.ends)
     match watch.assess(@link.latest) {
       :faulty(fault) => return :fault(fault)
       :at_end => return none
@@ -398,6 +400,13 @@ fn Pilot.track(edit self, course: Course, end: Moment) -> Abort? {
   }
 
   :canceled
+}
+
+// Credits the target with its time up to the latest report, or to the end of its track if that came
+// first. That's done at each report, so the desk always knows what the target has left.
+fn Pilot.count_time(self, edit timer: Timer, track_ends: Moment? = none) {
+  now = @link.latest.time
+  Desk.credit(timer.run_to(min(now, track_ends else now)))
 }
 
 // A fault is treated as a cancel, so a mount that misbehaves isn't sent anywhere else unasked.

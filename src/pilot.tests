@@ -806,3 +806,14 @@ test "a target whose time is up just after the night's end is said to be stopped
   expect story()[2..] == ["a stopped: the night has ended", "parked"]
   expect report() == ["a: unfinished, 0 min"]
 }
+
+test "the desk knows how long a target has had while it's still being tracked or flipped" {
+  pause = each(30s, 110s)
+  queue("a", -0.5, 30.0, 1h)
+  fly(until: 10m, () => {
+    wait_for("tracking a")
+    _ = tasks.sleep(pause)
+    expect Logbook.latest().activity == if pause == 30s { "tracking a" } else { "slewing to a" }
+    expect pause - 1s <= Desk.all_jobs()[0].had <= pause + 1s
+  })
+}

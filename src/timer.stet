@@ -24,8 +24,12 @@ pub fn Timer.start(edit self, now: Moment) -> Moment {
   started + @wanted
 }
 
-// Counts the time up to `time`, if the timer has started.
-pub fn Timer.run_to(edit self, time: Moment) {
-  started = @started else return
-  @elapsed = max(@elapsed, min(time, @night_end else time) - started)
+// Counts the time up to `time`, if the timer has started, and returns how much of it is new.
+pub fn Timer.run_to(edit self, time: Moment) -> Duration {
+  claim result >= 0s and @elapsed == old @elapsed + result
+
+  started = @started else return 0s
+  counted = @elapsed
+  @elapsed = max(counted, min(time, @night_end else time) - started)
+  @elapsed - counted
 }
