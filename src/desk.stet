@@ -4,8 +4,12 @@ import ./job { Job, NotDone, Target }
 
 type Closing = not_yet | when_idle | at_once
 
-// The target that has the mount.
-type Holder = nobody | target(number: Size)
+// The target that has the mount. Once a break has sent it back to the queue, that's `recalled`
+// until the pilot has left it, so that a quick `resume` can't hide the break from the pilot.
+type Holder = nobody | target(number: Size) | recalled
+
+// Only the mount knows the time, so a break doesn't get its end until the mount's next report.
+type Break = asked(length: Duration) | until(end: Moment)
 
 // `jobs` has every target that was added. Those that are queued are the queue, and `head` is the
 // first of them, if there are any.
@@ -18,6 +22,7 @@ pub type Orders {
   holder: Holder = :nobody,
   is_cancel_pending: Bool = false,
   is_paused: Bool = false,
+  current_break: Break? = none,
   closing: Closing = :not_yet,
   until: Moment?,
 }
@@ -41,6 +46,8 @@ pub shared port Desk = Orders {
   add,
   drop,
   cancel,
+  take_break,
+  note_time,
   resume,
   finish,
   quit,
@@ -57,6 +64,7 @@ pub shared port Desk = Orders {
   keep_waiting,
   give_up,
   is_canceled,
+  is_recalled,
   must_park,
   note_parked,
   is_over,
@@ -113,10 +121,34 @@ fn Orders.cancel(edit self) {
   changed.wake_all()
 }
 
+// Replaces any earlier break. Returns the target that it took from the mount, which is back in its
+// place in the queue unless it has had all its time.
+fn Orders.take_break(edit self, length: Duration) -> Job? {
+  @current_break = :asked(length)
+  changed.wake_all()
+
+  // A target that a cancel or a quit has stopped already stays stopped.
+  if @is_cancel_pending or @closing == :at_once { return none }
+  :target(number) = @holder else return none
+  @holder = :recalled
+  _ = @hand_back(number)
+  @jobs[number]
+}
+
+// Takes the time from a report of the mount's. Returns true if that ends a break.
+fn Orders.note_time(edit self, now: Moment) -> Bool {
+  if @current_break is some(:asked(length)) { @current_break = :until(now + length) }
+  is_up = @current_break is some(:until(end)) and now >= end
+  if is_up { @current_break = none }
+  is_up
+}
+
 fn Orders.resume(edit self) {
-  claim not @is_paused and @must_park() == (old self).must_park()
+  claim not @is_paused and not @is_on_break()
+  claim @must_park() == (old @is_cancel_pending or old @closing == :at_once or old @is_recalled())
 
   @is_paused = false
+  @current_break = none
   changed.wake_all()
 }
 
@@ -147,13 +179,20 @@ fn Orders.night_end(self) -> Moment? { @until }
 
 fn Orders.is_canceled(self) -> Bool { @is_cancel_pending }
 
-fn Orders.must_park(self) -> Bool { @is_cancel_pending or @closing == :at_once }
+fn Orders.is_on_break(self) -> Bool { @current_break is not none }
+
+fn Orders.is_recalled(self) -> Bool { @holder == :recalled }
+
+fn Orders.must_park(self) -> Bool {
+  @is_cancel_pending or @closing == :at_once or @is_on_break() or @is_recalled()
+}
 
 // The first queued target whose number is `from` or more, unless the queue is held.
 fn Orders.peek(self, from: Size) -> Job? {
   claim if @is_paused or @must_park() { result is none }
 
   if @is_paused or @is_cancel_pending or @closing == :at_once { return none }
+  if @is_on_break() or @holder == :recalled { return none }
   @jobs.get(first_queued(@jobs, max(from, @head)))
 }
 
@@ -174,11 +213,11 @@ fn Orders.next_target(edit self, from: Size = 0) -> Job? {
   @jobs[number]
 }
 
-// Adds to the time that the target with the mount has had.
+// Adds to the time that the target with the mount has had. Nothing counts during a break.
 fn Orders.credit(edit self, time: Duration) {
   claim @is_paused == old @is_paused and @must_park() == (old self).must_park()
 
-  if @holder is :target(number) { @jobs[number].credit(time) }
+  if @holder is :target(number) and not @is_on_break() { @jobs[number].credit(time) }
 }
 
 // The pilot has left its target.
@@ -209,7 +248,8 @@ fn Orders.give_up(edit self, number: Size, outcome: NotDone) {
 }
 
 fn Orders.note_parked(edit self) {
-  claim @is_paused == old @is_paused and @must_park() == (@closing == :at_once)
+  claim @is_paused == old @is_paused
+  claim @must_park() == (@closing == :at_once or old @is_on_break() or old @is_recalled())
 
   @is_cancel_pending = false
 }
@@ -218,7 +258,7 @@ fn Orders.has_work(self) -> Bool { not @is_paused and @head < @jobs.size }
 
 // Whether there's a target that the pilot has yet to look at.
 fn Orders.has_newcomer(self) -> Bool {
-  @has_work() and @jobs[@head..].any(job => job.stage == :queued)
+  @has_work() and not @is_on_break() and @jobs[@head..].any(job => job.stage == :queued)
 }
 
 fn Orders.is_over(self) -> Bool {

@@ -48,3 +48,76 @@ test "a target that comes back has its old place, and the time that it has left"
   expect orders.drop("c") == 1 and not orders.has_newcomer() and not orders.is_over()
   expect orders.drop("b") == 1 and orders.is_over()
 }
+
+const dusk = Moment.epoch()
+
+fn time_left_in_queue(orders: Orders) -> List<(Int, Duration)> {
+  orders.waiting().map(job => (Int(job.number), job.time_left()))
+}
+
+test "a break returns the target to its place at once, and holds the queue until its time is up" {
+  var orders = orders_for(["a", "b", "c"])
+  _ = orders.next_target(1)
+  orders.credit(20s)
+  expect orders.take_break(5m)?.target.name == "b"
+  orders.credit(10s)
+  expect time_left_in_queue(orders) == [(0, 1m), (1, 40s), (2, 1m)]
+
+  orders.end_visit()
+  orders.note_parked()
+  expect not orders.note_time(dusk) and not orders.note_time(dusk + 299s)
+  expect orders.next_target() is none and not orders.has_newcomer()
+  expect orders.note_time(dusk + 5m) and not orders.note_time(dusk + 6m)
+  expect orders.next_target()?.target.name == "a"
+}
+
+test "a second break replaces the first, whether it's shorter or longer" {
+  var orders = orders_for([])
+  length = each(1m, 1h)
+  _ = orders.take_break(5m)
+  _ = orders.note_time(dusk)
+  _ = orders.take_break(length)
+  expect not orders.note_time(dusk + 2m) and not orders.note_time(dusk + 2m + length - 1ms)
+  expect orders.note_time(dusk + 2m + length)
+}
+
+test "after a break and a quick resume, the pilot still has to leave its target" {
+  var orders = orders_for(["a"])
+  _ = orders.next_target()
+  _ = orders.take_break(5m)
+  orders.resume()
+  orders.credit(10s)
+  expect orders.must_park() and time_left_in_queue(orders) == [(0, 1m)]
+
+  orders.end_visit()
+  expect orders.next_target()?.target.name == "a"
+}
+
+test "the end of a break doesn't undo a cancel that came before it or during it" {
+  var orders = orders_for(["a"])
+  cancels_first = each(true, false)
+  if cancels_first { orders.cancel() }
+  _ = orders.take_break(1m)
+  if not cancels_first { orders.cancel() }
+  orders.note_parked()
+  expect not orders.note_time(dusk) and orders.note_time(dusk + 1m)
+  expect orders.next_target() is none
+
+  orders.resume()
+  expect orders.next_target()?.target.name == "a"
+}
+
+test "a target that has had all its time when a break comes is done" {
+  var orders = orders_for(["a"])
+  _ = orders.next_target()
+  orders.credit(1m)
+  expect orders.take_break(5m)?.outcome() == :done and orders.count() == 0
+}
+
+test "finish waits out a break only while a target is queued" {
+  var orders = orders_for(["a"])
+  _ = orders.take_break(5m)
+  orders.finish()
+  expect not orders.is_over()
+  expect orders.drop("a") == 1 and orders.is_over()
+}
