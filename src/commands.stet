@@ -3,7 +3,17 @@ import time
 import ./job { Target }
 import ./sky { Coordinates }
 
-pub type Command = add(Target) | drop(Text) | list | status | cancel | resume | finish | quit | help
+pub type Command =
+  | add(Target)
+  | drop(Text)
+  | list
+  | status
+  | cancel
+  | take_break(Duration)
+  | resume
+  | finish
+  | quit
+  | help
 
 pub const help = """
   add NAME RA DEC TIME  queue a target, as in: add M31 00:42:44 +41:16:09 30m
@@ -11,6 +21,7 @@ pub const help = """
   list                  show the queue
   status                show what the mount is doing
   cancel                park now, and pause the queue (Esc)
+  break TIME            park now, and go on after TIME (needs --until)
   resume                go on with the queue
   finish                park and leave when the queue is done (Ctrl-D)
   quit                  park now, and leave (Ctrl-C)
@@ -23,6 +34,7 @@ pub table Mistake     | message: Str {
   bad_right_ascension | "RA has to be HH:MM or HH:MM:SS, below 24:00"
   bad_declination     | "DEC has to be DD:MM or DD:MM:SS, from -90:00 to +90:00"
   bad_duration        | "TIME has to be a length of time, such as 90s, 30m or 1h30m"
+  endless_night       | "a break needs --until"
 }
 
 // Returns none for a blank line, or for a comment, which begins with #.
@@ -41,6 +53,8 @@ pub fn parse(line: [u8]) -> Command? {
     ["list"] => :list
     ["status"] => :status
     ["cancel"] => :cancel
+    ["break", length] => :take_break(parse_length(length))
+    ["break", ..] => fail Mistake.bad_duration
     ["resume"] => :resume
     ["finish"] => :finish
     ["quit"] => :quit
@@ -65,7 +79,12 @@ fn parse_target(words: [Str]) -> Target {
     declination: sky.parse_declination(words[name_size + 1]) else fail Mistake.bad_declination,
   }
 
-  duration = time.parse_duration(words[name_size + 2]) else fail Mistake.bad_duration
-  if duration <= 0s { fail Mistake.bad_duration }
+  duration = parse_length(words[name_size + 2])
   Target { name: words[..name_size].join(" "), coordinates, duration }
+}
+
+fn parse_length(word: Str) -> Duration {
+  length = time.parse_duration(word) else fail Mistake.bad_duration
+  if length <= 0s { fail Mistake.bad_duration }
+  length
 }

@@ -15,7 +15,10 @@ test "each mistake" {
   expect parse("add a 24:00 1:00 1m") fails :bad_right_ascension
   expect parse("add a 1:00 91:00 1m") fails :bad_declination
   expect parse("add a 1:00 1:00 {each("0s", "-1m", "soon")}") fails :bad_duration
+  expect parse("break {each("", "0s", "-1m", "soon", "1h 30m")}") fails :bad_duration
 }
+
+test "a break's time is written as for add" { expect parse("break 1h30m") == :take_break(90m) }
 
 test "a line in which Esc was pressed cancels, whatever else was typed" (
   before: Text,

@@ -2,10 +2,17 @@
 import io
 import tasks
 import time
-import ./commands { Command }
+import ./commands { Command, Mistake }
 import ./desk { Desk }
 import ./logbook { Logbook }
 import ./site { Site }
+
+// Parses a line, and refuses a command that this night doesn't allow.
+pub fn understand(line: [u8]) -> Command? {
+  command = commands.parse(line)
+  if command is some(:take_break(_)) and Desk.night_end() is none { fail Mistake.endless_night }
+  command
+}
 
 pub fn obey(site: Site, take command: Command) {
   match take command {
@@ -25,6 +32,7 @@ pub fn obey(site: Site, take command: Command) {
       Desk.cancel()
       Logbook.answer("the queue is paused until you resume")
     }
+    :take_break(length) => take_break(length)
     :resume => {
       Desk.resume()
       Logbook.answer("resumed")
@@ -35,12 +43,24 @@ pub fn obey(site: Site, take command: Command) {
   }
 }
 
+// The pilot may be busy parking, so it's the console that says what became of its target.
+fn take_break(length: Duration) {
+  recalled = Desk.take_break(length)
+  Logbook.answer("taking a break for {length_text(length)}")
+  job = recalled else return
+  Logbook.record(:stopped_for_break(job.target.name))
+  if job.outcome() == :done { Logbook.record(:observed(job.target.name)) }
+}
+
+fn length_text(length: Duration) -> Text {
+  time.format_duration(if Desk.night_end() is none { length } else { length.round_up(1s) })
+}
+
 fn list_queue() {
   jobs = Desk.waiting()
   if jobs.is_empty() { Logbook.answer("the queue is empty") }
   for index, job in jobs {
-    left = if Desk.night_end() is none { job.time_left() } else { job.time_left().round_up(1s) }
-    Logbook.answer("{index + 1}. {job.target.name} for {time.format_duration(left)}")
+    Logbook.answer("{index + 1}. {job.target.name} for {length_text(job.time_left())}")
   }
 }
 
@@ -73,7 +93,7 @@ fn read_commands(site: Site) {
   var line_number = 0
   io.each_stdin_line(line => {
     line_number += 1
-    command = commands.parse(line) catch mistake {
+    command = understand(line) catch mistake {
       Logbook.complain("line {line_number}: {mistake.message}")
       none
     }

@@ -3,7 +3,7 @@ import time
 import ./planner { Limit, Plan, Refusal }
 import ./watch { Fault }
 
-// Why a slew or a track was given up.
+// Why a slew or a track was given up. A quit and a break count as `canceled` too.
 pub type Abort = canceled | night_ended | missed | fault(Fault)
 
 pub type Ending = tracking | parked(Abort)
@@ -20,6 +20,8 @@ pub type Event =
   | observed(target: Text)
   | track_ended(target: Text, Limit)
   | aborting(target: Text, Abort)
+  | stopped_for_break(target: Text)
+  | break_over
   | parking
   | parked
   | park_interrupted(Fault)
@@ -41,6 +43,8 @@ pub fn Event.text(self) -> Text {
     :aborting(target, :night_ended) => "{target} stopped: the night has ended"
     :aborting(target, :missed) => "{target} aborted: the mount got there too late to track it"
     :aborting(target, :fault(fault)) => "{target} aborted: {fault.message}; the queue is paused"
+    :stopped_for_break(target) => "{target} stopped for a break"
+    :break_over => "the break is over"
     :parking => "parking"
     :parked => "parked"
     :park_interrupted(fault) => "not parked yet: {fault.message}; still trying"

@@ -1,6 +1,7 @@
 // The program's end of the line to the mount.
 import tasks
 import ./course { Course }
+import ./desk { Desk }
 import ./logbook { Logbook }
 import ./protocol { Command, Mount, Reply, Request, Telemetry }
 import ./site { Site }
@@ -61,6 +62,7 @@ fn ask(request: Request) -> Telemetry {
         and reply.number == request.number {
       Logbook.note_telemetry(reply.telemetry)
       if tries >= tries_before_warning { Logbook.record(:mount_answering) }
+      if Desk.note_time(reply.telemetry.time) { Logbook.record(:break_over) }
       return reply.telemetry
     }
 

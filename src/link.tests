@@ -1,10 +1,12 @@
 import ./axes { Axes }
+import ./desk { Orders }
 import ./logbook { Pages }
 import ./simulator { SimulatedMount }
 
 const park = Axes { wrap: 7, swing: 0 }
 
 with Mount = SimulatedMount.new(park, Moment.epoch(), 1),
+  Desk = Orders.new(),
   Logbook = Pages.new(Telemetry { time: Moment.epoch(), position: park, motion: :still })
 
 test "a request is repeated until its own reply comes" {

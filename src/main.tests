@@ -399,3 +399,103 @@ test "the example of a whole night observes all four targets" with scenarios {
         == ["M42: done, 60 min", "M81: done, 60 min", "M51: done, 60 min", "M13: done, 60 min"]
   })
 }
+
+const up = "add Up 05:00 +30:00"
+
+test "a break holds the queue for its time, and the mount then goes on" with scenarios {
+  with_site(() => {
+    expect run_night("--until 2027-01-07T20:13:00Z --speed 150", "break 5m\n{up} 20m\n")
+      == CommandResult {
+        exit_code: 1,
+        stdout: "taking a break for 5m0s\nqueued Up\nUp: unfinished, 7 min\n",
+      }
+
+    expect run_night("--until 2027-01-07T20:20:00Z --speed 150", "break 90s\n{up} 2m\nfinish\n")
+      == CommandResult { stdout: "taking a break for 1m30s\nqueued Up\nUp: done, 2 min\n" }
+  })
+}
+
+test "a target that's stopped for a break keeps its place" with scenarios {
+  with_site(() => {
+    input = "{up} 3m\nadd Next 04:00 +40:00 20m\nbreak 5m\n"
+    result = run_night("--until 2027-01-07T20:11:10Z --speed 150", input)
+    expect result.exit_code == 1
+      and result.stdout.lines() == [
+        "queued Up",
+        "queued Next",
+        "taking a break for 5m0s",
+        "Up: done, 3 min",
+        "Next: unfinished, 2 min",
+      ]
+  })
+}
+
+test "resume ends a break, and a second break replaces it" with scenarios {
+  with_site(() => {
+    expect run_night("--until 2027-01-07T20:05:00Z --speed 100", "break 3m\n{up} 20m\nresume\n")
+      == CommandResult {
+        exit_code: 1,
+        stdout: "taking a break for 3m0s\nqueued Up\nresumed\nUp: unfinished, 4 min\n",
+      }
+
+    answers = "taking a break for 8m0s\ntaking a break for 2m0s\nqueued Up\n"
+    expect run_night("--until 2027-01-07T20:10:00Z --speed 150", "break 8m\nbreak 2m\n{up} 20m\n")
+      == CommandResult { exit_code: 1, stdout: "{answers}Up: unfinished, 7 min\n" }
+  })
+}
+
+test "the queue can be changed in a break, which isn't waited out for nothing" with scenarios {
+  with_site(() => {
+    write_site(720_000, "10")
+    process = start_command("{evening} --quiet --until 2027-01-08T06:00:00Z --speed 1")
+    process.type_text("break 1h\n{up} 90s\nlist\ndrop Up\n")
+    process.close_input()
+    expect process.wait_for_exit(1s) == 0
+    expect process.stdout().lines() == [
+      "taking a break for 1h0m0s",
+      "queued Up",
+      "1. Up for 1m30s",
+      "dropped Up",
+      "Up: dropped, 0 min",
+    ]
+  })
+}
+
+test "a break is refused for a bad TIME, or else for want of --until" with scenarios {
+  with_site(() => {
+    bad_time = "TIME has to be a length of time, such as 90s, 30m or 1h30m"
+    complaints = "line 1: {bad_time}\nline 2: {bad_time}\nline 3: {bad_time}\n"
+    input = "break\nbreak 0s\nbreak soon\n{up} 20m\n"
+    expect run_night("--until 2027-01-07T20:05:00Z --speed 100", input)
+      == CommandResult { exit_code: 1, stdout: "{complaints}queued Up\nUp: unfinished, 4 min\n" }
+    expect run_night("--speed 100", "break 1h\n{up} 1m\n")
+      == CommandResult { exit_code: 1, stdout: "line 1: a break needs --until\nqueued Up\n" }
+    expect run_night("--speed 100", "break soon\n")
+      == CommandResult { exit_code: 1, stdout: "line 1: {bad_time}\n" }
+  })
+}
+
+test "help lists break, and its answer is rounded as list's is" with scenarios {
+  with_site(() => {
+    (length, shown) = each(("1.2s", "2s"), ("1us", "1s"), ("30000y", "262800000h0m0s"))
+    lines = run_command("{until_ten} --quiet", input: "help\nbreak {length}\n").stdout.lines()
+    expect lines.any(line => line.starts_with("break TIME  "))
+    expect lines.last() == "taking a break for {shown}"
+  })
+}
+
+test "the target is in the queue for the very next line, also at a terminal" with scenarios {
+  with_site(() => {
+    has_terminal = each(true, false)
+    (pause, left) = each((5s, "30m0s"), (200s, "27m"))
+    process = start_command(until_ten, has_terminal: has_terminal)
+    wait(1s)
+    process.type_text("{andromeda}\n")
+    wait(pause)
+    process.type_text("break 1h\nlist\ndrop M31\nfinish\n")
+    expect process.wait_for_exit(2m) == 0
+    shown = if has_terminal { screen(process) } else { process.stdout() }
+    expect shown.contains("M31 stopped for a break\n") and not shown.contains("canceled")
+    expect shown.contains("1. M31 for {left}") and shown.contains("M31: dropped, ")
+  })
+}

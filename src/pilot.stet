@@ -176,7 +176,11 @@ spec fn leads_to_park(site: Site, course: Course) -> Bool {
 fn Pilot.visit(edit self, job: Job) {
   var timer = Timer.new(job.time_left(), @night_end)
   parting = @observe(job.target, edit timer)
+  is_recalled = Desk.is_recalled()
   Desk.end_visit()
+
+  // A break has put the target back in the queue, and it may have been dropped since.
+  if is_recalled { return }
   end = @night_end else {
     if parting is :time_up { Logbook.record(:observed(job.target.name)) }
     if parting is :refused(refusal) { Logbook.record(:refused(job.target.name, refusal)) }
@@ -270,6 +274,7 @@ fn Pilot.acquire(edit self, target: Target, edit timer: Timer) -> Plan {
     }
   }
 
+  if Desk.is_recalled() { fail Parting.aborted(:canceled) }
   Logbook.record(:gave_up(target.name))
   fail Parting.out_of_tries
 }
@@ -413,8 +418,12 @@ fn Pilot.count_time(self, edit timer: Timer, track_ends: Moment? = none) {
 fn Pilot.abort(self, target: Str, reason: Abort) -> Parting {
   claim if reason is :fault(_) { Desk.cancel called }
 
-  Logbook.record(:aborting(target, reason))
+  // The log already says so if it's a break that has stopped the target.
+  if reason != :canceled or not Desk.is_recalled() { Logbook.record(:aborting(target, reason)) }
   if reason is :fault(_) { Desk.cancel() }
+
+  // A break that's asked for on the way to park mustn't bring the target back.
+  if reason is :night_ended { Desk.end_visit() }
   :aborted(reason)
 }
 

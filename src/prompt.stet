@@ -3,7 +3,6 @@ import io
 import tasks
 import terminal
 import extra/tui { Editor, Frame, InPlace, InputParser, Run, Style }
-import ./commands
 import ./console
 import ./desk { Desk }
 import ./logbook { Entry, Logbook }
@@ -97,7 +96,7 @@ fn press(site: Site, event: tui.Event) {
 
 fn submit(site: Site, line: Str) {
   Logbook.answer("{marker}{line}")
-  command = commands.parse(line) catch mistake { return Logbook.complain(mistake.message) }
+  command = console.understand(line) catch mistake { return Logbook.complain(mistake.message) }
   if command is some(given) { console.obey(site, given) }
 }
 
