@@ -2,6 +2,7 @@
 import random
 import sim
 import ./axes { Axes }
+import ./console
 import ./desk { Orders }
 import ./horizon
 import ./logbook { Pages }
@@ -103,9 +104,11 @@ fn fly(poll_interval: Duration = 1s, until: Duration? = none, observer: fn()) {
 }
 
 // What has happened, in short. Every slew has to have ended, once, before the next began.
-fn story() -> List<Text> {
+fn story() -> List<Text> { tell(Logbook.take_unshown()) }
+
+fn tell(entries: [logbook.Entry]) -> List<Text> {
   var lines = List<Text>(), open: Int? = none
-  for entry in Logbook.take_unshown() {
+  for entry in entries {
     :event(_, event) = entry else continue
     match event {
       :slew_began(departure) => {
@@ -713,7 +716,12 @@ fn time_by_log(entries: [logbook.Entry], name: Str) -> (Duration, Int) {
     match event {
       :slew_ended(_, target, :tracking) if target == name => since = since else time
       :aborting(_, :missed) => {}
-      :observed(_) | :waiting(..) | :refused(..) | :aborting(..) | :gave_up(_) => {
+      :observed(_)
+          | :waiting(..)
+          | :refused(..)
+          | :aborting(..)
+          | :gave_up(_)
+          | :stopped_for_break(_) => {
         if since.take() is some(start) {
           total += time - start
           stretches += 1
@@ -736,7 +744,15 @@ table Sight | hour_angle: F64 {
   below     | 150.0
 }
 
-type NightStep = add(Sight, Seconds) | wait(Seconds) | drop(Seconds) | cancel | resume | stall
+type NightStep =
+  | add(Sight, Seconds)
+  | wait(Seconds)
+  | drop(Seconds)
+  | take_break(Seconds)
+  | cancel
+  | resume
+  | stall
+
 type NightSteps = List<NightStep> where it.size <= 12
 
 test "any night with an end keeps the rules, and the report is true of its log" (
@@ -746,9 +762,14 @@ test "any night with an end keeps the rules, and the report is true of its log" 
   set_time_limit(120s)
   Mount.move_to(Site { ..field_with_mast(), wrap_limit_arcsec: each(320_400, 648_000) })
   (until, poll_interval) = (1s + 8s * length, 5s)
-  var asked = List<Duration>()
+  var asked = List<Duration>(), breaks = List<Stretch>()
   fly(poll_interval, until, () => {
     for step in steps {
+      now = Mount.clock.now()
+      if step is :take_break(_) | :resume {
+        for edit earlier in breaks { earlier.to = min(earlier.to, now) }
+      }
+
       match step {
         :add(sight, seconds) => {
           queue("{asked.size}", sight.hour_angle, 0.0, 1s + 2s * seconds)
@@ -756,6 +777,10 @@ test "any night with an end keeps the rules, and the report is true of its log" 
         }
         :wait(seconds) => _ = tasks.sleep(1s * seconds)
         :drop(number) => _ = Desk.drop("{number % 4}")
+        :take_break(seconds) => {
+          take_break(1s + 1s * seconds)
+          breaks.push(Stretch { from: now, to: now + 1s + 1s * seconds })
+        }
         :cancel => Desk.cancel()
         :resume => Desk.resume()
         :stall => Mount.knock(0)
@@ -763,6 +788,7 @@ test "any night with an end keeps the rules, and the report is true of its log" 
     }
   })
 
+  for stretch in breaks { expect_only_parking(stretch) }
   entries = Logbook.take_unshown()
   for entry in entries {
     if entry is :event(time, :slew_began(_) | :slew_ended(_, _, :tracking)) {
@@ -816,4 +842,180 @@ test "the desk knows how long a target has had while it's still being tracked or
     expect Logbook.latest().activity == if pause == 30s { "tracking a" } else { "slewing to a" }
     expect pause - 1s <= Desk.all_jobs()[0].had <= pause + 1s
   })
+}
+
+fn take_break(length: Duration) { console.obey(Mount.site, :take_break(length)) }
+
+data Stretch { from: Moment, to: Moment }
+
+// Goes by what passed on the line, and not by the log.
+fn expect_only_parking(stretch: Stretch) {
+  for call in Mount.exchange.calls {
+    :ok(line) = call.result else continue
+    Telemetry { time, motion, .. } = protocol.parse_reply(line)?.telemetry else continue
+    if stretch.from < time < stretch.to {
+      expect motion is :still | :slewing
+      if protocol.parse_request(call.args.line)?.command is some(:slew(course)) {
+        expect course.track is none and course.end() == Mount.site.park()
+      }
+    }
+  }
+}
+
+test "a break parks a mount that's slewing, tracking or flipping, and costs the target nothing" {
+  (pause, ending) = each((10s, "ends parked"), (1m, "parked"), (140s, "ends parked"))
+  queue("a", -0.5, 30.0, 10m)
+  queue("b", 10.0, 60.0, 1m)
+  fly(until: 1h, () => {
+    _ = tasks.sleep(pause)
+    take_break(5m)
+    had = Desk.all_jobs()[0].had
+    _ = tasks.sleep(299s)
+    expect is_parked(Mount.site, Mount.latest())
+    expect Desk.waiting().map(job => job.time_left()) == [10m - had, 1m]
+  })
+
+  expect_only_parking(Stretch { from: dusk + pause, to: dusk + pause + 5m })
+  entries = Logbook.take_unshown()
+  expect 10m <= time_by_log(entries, "a").0 <= 10m + 1s
+  expect report() == ["a: done, 10 min", "b: done, 1 min"]
+
+  times = entries.filter_map(entry => match entry {
+    :event(time, :break_over | :slew_began(_)) if time > dusk + pause => some(time - dusk - pause)
+    else => none
+  })
+
+  expect 5m <= times[0] <= 5m + 2s and times[1] <= 5m + 15s
+  lines = tell(entries)
+  stop = lines.find("a stopped for a break") else panic("the log doesn't have the break")
+  expect lines[stop + 1..stop + 4] == [ending, "the break is over", "slew to a, east"]
+}
+
+test "a mount that's still parking when its break ends turns back within 15 seconds" {
+  Mount.move_to(Place.twisted_cables.site())
+  queue("far", -30.0, 50.0, 5m)
+  resumes = each(true, false)
+  fly(until: 1h, () => {
+    wait_for("tracking far")
+    take_break(if resumes { 1h } else { 10s })
+    _ = tasks.sleep(10s)
+    expect Logbook.latest().activity == "parking"
+    if resumes { Desk.resume() }
+    _ = tasks.sleep(15s)
+    expect Logbook.latest().activity.ends_with(" far")
+  })
+
+  lines = story()
+  expect lines.count(line => line == "parked") == 1 and lines.has("the break is over") != resumes
+}
+
+test "a slew that a break has stopped ends parked, however short the break" {
+  queue_the_long_way_round()
+  fly(until: 1h, () => {
+    _ = tasks.sleep(1m)
+    take_break(5s)
+    _ = tasks.sleep(7s)
+    expect story_so_far() == ["far stopped for a break", "the break is over"]
+    expect Logbook.latest().activity == "parking"
+    wait_for("slewing to far")
+    expect story_so_far() == ["slew 1 ended: parked"]
+  })
+
+  expect report() == ["far: done, 0 min"]
+}
+
+// For a test that looks while a slew is open.
+fn story_so_far() -> List<Text> {
+  Logbook.take_unshown().filter_map(entry => match entry {
+    :event(_, event) if event is not :slew_began(_) | :parking => some(event.text())
+    else => none
+  })
+}
+
+test "a break doesn't bring back a target that has been stopped, while its slew is parking" {
+  (stop, outcome) = each(
+    (some(Stop.cancel), "canceled"),
+    (:stall, "failed"),
+    (:quit, "unfinished"),
+    (none, "unfinished"),
+  )
+  queue_the_long_way_round()
+  fly(until: if stop is none { 1m } else { 1h }, () => {
+    _ = tasks.sleep(1m)
+    if stop == :cancel { Desk.cancel() }
+    if stop == :stall { Mount.knock(0) }
+    if stop == :quit { Desk.quit() }
+    wait_for("parking")
+    take_break(1s)
+    expect Desk.count() == 0
+  })
+
+  expect report() == ["far: {outcome}, 0 min"]
+  expect not story().has("far stopped for a break")
+}
+
+test "a cancel in a break holds the mount past its end, and keeps the target" {
+  queue("a", -20.0, 30.0, 5m)
+  fly(until: 1h, () => {
+    _ = tasks.sleep(each(10s, 1m))
+    take_break(1m)
+    Desk.cancel()
+    _ = tasks.sleep(10m)
+    expect is_parked(Mount.site, Mount.latest()) and story().last() == "the break is over"
+    Desk.resume()
+  })
+
+  expect report() == ["a: done, 5 min"]
+}
+
+test "a break during the last of three tries doesn't fail the target" {
+  queue("a", 10.0, 85.0, 10s)
+  fly(poll_interval: 13h, until: 1000h, () => {
+    _ = tasks.sleep(70h)
+    take_break(2000h)
+  })
+
+  lines = story()
+  expect lines.count(line => line.starts_with("a aborted: the mount got there too late")) == 3
+  expect lines.last_items(2) == ["a stopped for a break", "ends parked"]
+  expect report() == ["a: unfinished, 0 min"]
+}
+
+test "a target whose time has run out in a flip is done when a break stops that" {
+  queue("a", -0.5, 30.0, 110s)
+  fly(until: 1h, () => {
+    _ = tasks.sleep(150s)
+    take_break(2h)
+  })
+
+  expect story()[3..] == ["flip to a, east", "a stopped for a break", "a is done", "ends parked"]
+  expect report() == ["a: done, 1 min"]
+}
+
+test "a break that outlasts the night leaves a target unfinished, even one that never rises" {
+  queue("a", -20.0, 30.0, 1h)
+  queue("never", 0.0, -80.0, 1m)
+  fly(until: 10m, () => {
+    _ = tasks.sleep(200s)
+    take_break(1h)
+  })
+
+  expect report() == ["a: unfinished, 2 min", "never: unfinished, 0 min"]
+  expect Mount.clock.now() <= dusk + 10m + 1s
+}
+
+test "whatever the line loses or delays, a break isn't credited, and the target is then done" {
+  set_time_limit(120s)
+  Mount.move_to(Place.open_field.site())
+  queue("a", -60.0, 80.0, 30s)
+  simulate(() => fly(poll_interval: 10s, until: 20h, () => {
+    _ = tasks.sleep(1s * Sim.below(30))
+    began = Mount.clock.now()
+    take_break(1m)
+    had = Desk.all_jobs()[0].had
+    _ = tasks.sleep(50s)
+    if Mount.clock.now() < began + 1m { expect Desk.all_jobs()[0].had == had }
+  }))
+
+  expect report() == ["a: done, 0 min"]
 }
