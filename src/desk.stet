@@ -37,6 +37,14 @@ pub type Orders {
       and every number, job in old @jobs { @jobs[number].target == job.target }
   }
 
+  // Nothing changes the time that a target has left as a break begins, while it lasts, or until the
+  // pilot has left the target that it stopped.
+  claim every method {
+    if @is_on_break() or (old self).is_on_break() or (old self).is_recalled() {
+      every number, job in old @jobs { @jobs[number].time_left() == job.time_left() }
+    }
+  }
+
   // Nothing undoes a quit.
   claim every method {
     if old @closing == :at_once { @closing == :at_once }
@@ -124,6 +132,20 @@ fn Orders.cancel(edit self) {
 // Replaces any earlier break. Returns the target that it took from the mount, which is back in its
 // place in the queue unless it has had all its time.
 fn Orders.take_break(edit self, length: Duration) -> Job? {
+  claim @current_break == :asked(length) and @must_park()
+  claim @is_paused == old @is_paused and @is_cancel_pending == old @is_cancel_pending
+  claim if old @holder is :target(number)
+      and not old @is_cancel_pending
+      and old @closing != :at_once {
+    result == @jobs[number] and @is_recalled()
+  } else {
+    result is none and @holder == old @holder
+  }
+
+  // A break is no failure, and does nothing to the other targets.
+  claim if result is some(job) { job.is_queued() or job.outcome() == :done }
+  claim every number, job in old @jobs { @jobs[number] == job or number == result?.number }
+
   @current_break = :asked(length)
   changed.wake_all()
 
@@ -137,6 +159,18 @@ fn Orders.take_break(edit self, length: Duration) -> Job? {
 
 // Takes the time from a report of the mount's. Returns true if that ends a break.
 fn Orders.note_time(edit self, now: Moment) -> Bool {
+  claim match old @current_break {
+    none => not result
+    some(:asked(length)) =>
+      result == (now + length <= now) and (result or @current_break == :until(now + length))
+    some(:until(end)) => result == (now >= end) and (result or @current_break == :until(end))
+  }
+
+  claim @is_on_break() == ((old self).is_on_break() and not result)
+
+  // The end of a break undoes no cancel, or anything else.
+  claim identical(self, Orders { ..old self, current_break: @current_break })
+
   if @current_break is some(:asked(length)) { @current_break = :until(now + length) }
   is_up = @current_break is some(:until(end)) and now >= end
   if is_up { @current_break = none }
@@ -184,7 +218,9 @@ fn Orders.is_on_break(self) -> Bool { @current_break is not none }
 fn Orders.is_recalled(self) -> Bool { @holder == :recalled }
 
 fn Orders.must_park(self) -> Bool {
-  @is_cancel_pending or @closing == :at_once or @is_on_break() or @is_recalled()
+  claim if @current_break is not none { result }
+
+  @is_cancel_pending or @closing == :at_once or @is_on_break() or @holder == :recalled
 }
 
 // The first queued target whose number is `from` or more, unless the queue is held.
@@ -221,7 +257,11 @@ fn Orders.credit(edit self, time: Duration) {
 }
 
 // The pilot has left its target.
-fn Orders.end_visit(edit self) { @holder = :nobody }
+fn Orders.end_visit(edit self) {
+  claim identical(self, Orders { ..old self, holder: :nobody })
+
+  @holder = :nobody
+}
 
 // Returns true if the target is done. Otherwise it's back in its old place in the queue.
 fn Orders.hand_back(edit self, number: Size) -> Bool {

@@ -54,6 +54,11 @@ fn ask(request: Request) -> Telemetry {
   claim last Mount.exchange returned :ok(answer)
     and protocol.parse_reply(answer) == Reply { number: request.number, telemetry: result }
 
+  // A break is timed by the mount's own reports.
+  claim before Desk.note_time(now) {
+    last Mount.exchange returned :ok(answer) and protocol.parse_reply(answer)?.telemetry.time == now
+  }
+
   line = request.line()
   var tries = 0
   loop {

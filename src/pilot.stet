@@ -174,6 +174,11 @@ spec fn leads_to_park(site: Site, course: Course) -> Bool {
 
 // Observes a target that has been taken from the queue, and says what came of it.
 fn Pilot.visit(edit self, job: Job) {
+  // A target that a break has taken back isn't failed, canceled or put off.
+  claim before Desk.give_up(_, _) { last Desk.is_recalled returned false }
+  claim before Desk.keep_waiting(_, _) { last Desk.is_recalled returned false }
+  claim before Desk.hand_back(_) { last Desk.is_recalled returned false }
+
   var timer = Timer.new(job.time_left(), @night_end)
   parting = @observe(job.target, edit timer)
   is_recalled = Desk.is_recalled()
