@@ -43,6 +43,16 @@ cut -d ' ' -f 2 targets | cmp -s - reported || fail 'expected a line for each ta
 [ "$(grep -c ': hidden, ' out)" = "$(grep -c ' refused: ' out)" ] || fail 'the wrong number are hidden'
 [ "$(grep -c ': done, ' out)" -ge 200 ] || fail 'expected the targets that rise later to be done'
 
+# The same targets, behind a break that's replaced 100,000 times. Nothing moves until it's over.
+code=0
+{ echo 'break 23h'; cat targets; yes 'break 23h' | head -n 100000; echo 'break 1h'; } \
+  | observe --until 2027-01-08T04:00:00Z --speed 3600 > out || code=$?
+[ "$code" = 1 ] || fail "expected exit code 1, but got $code"
+[ "$(grep -c ' the break is over$' out)" = 1 ] || fail 'expected the break to end once'
+grep -m 1 '^..:..:.. ' out | grep -q ' the break is over$' || fail 'something happened in the break'
+[ "$(grep -c ': [a-z]*, 0 min$' out)" = 300 ] || fail 'expected a line for each target'
+expect_line ': done, 0 min'
+
 # The night ends though the input never does, and no target is queued but left out of the report.
 code=0
 yes 'add M31 00:42:44 +41:16:09 5h' \
