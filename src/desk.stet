@@ -84,9 +84,17 @@ pub const changed = tasks.Notify.new()
 
 pub fn Orders.new(until: Moment? = none) -> Orders { Orders { until } }
 
+// Each reason to hold the mount is compared, so that a break can't cover for a cancel that's lost.
+spec fn is_held_alike(a: Orders, b: Orders) -> Bool {
+  a.is_paused == b.is_paused
+    and a.is_cancel_pending == b.is_cancel_pending
+    and a.current_break == b.current_break
+    and a.must_park() == b.must_park()
+}
+
 fn Orders.add(edit self, take target: Target) {
   claim @jobs == old @jobs + [Job.new((old @jobs).size, old target)]
-  claim @is_paused == old @is_paused and @must_park() == (old self).must_park()
+  claim is_held_alike(self, old self)
 
   @jobs.push(Job.new(@jobs.size, target))
   changed.wake_all()
@@ -94,7 +102,7 @@ fn Orders.add(edit self, take target: Target) {
 
 // Returns how many waiting targets had this name.
 fn Orders.drop(edit self, name: Str) -> Int {
-  claim @is_paused == old @is_paused and @must_park() == (old self).must_park()
+  claim is_held_alike(self, old self)
 
   var dropped = 0
   for edit job in @jobs[@head..] {
@@ -122,6 +130,7 @@ fn first_queued(jobs: [Job], from: Size) -> Size {
 
 fn Orders.cancel(edit self) {
   claim @must_park() and @is_paused
+  claim @is_cancel_pending or @closing == :at_once
 
   // After a quit, the mount is parking anyway, and it's not the cancel that stopped its target.
   if @closing != :at_once { @is_cancel_pending = true }
@@ -178,7 +187,7 @@ fn Orders.note_time(edit self, now: Moment) -> Bool {
 }
 
 fn Orders.resume(edit self) {
-  claim not @is_paused and not @is_on_break()
+  claim not @is_paused and not @is_on_break() and @is_cancel_pending == old @is_cancel_pending
   claim @must_park() == (old @is_cancel_pending or old @closing == :at_once or old @is_recalled())
 
   @is_paused = false
@@ -188,14 +197,14 @@ fn Orders.resume(edit self) {
 
 // Ends the session once there's nothing more that the mount may do.
 fn Orders.finish(edit self) {
-  claim @is_paused == old @is_paused and @must_park() == (old self).must_park()
+  claim is_held_alike(self, old self)
 
   if @closing == :not_yet { @closing = :when_idle }
   changed.wake_all()
 }
 
 fn Orders.quit(edit self) {
-  claim @must_park()
+  claim @must_park() and @closing == :at_once
 
   @closing = :at_once
   changed.wake_all()
@@ -241,7 +250,7 @@ fn Orders.next_target(edit self, from: Size = 0) -> Job? {
   }
 
   claim if result is some(job) { job == @jobs[job.number] and not job.is_queued() }
-  claim @is_paused == old @is_paused and @must_park() == (old self).must_park()
+  claim is_held_alike(self, old self)
 
   number = (try @peek(from)).number
   @give_up(number, :unfinished)
@@ -251,7 +260,7 @@ fn Orders.next_target(edit self, from: Size = 0) -> Job? {
 
 // Adds to the time that the target with the mount has had. Nothing counts during a break.
 fn Orders.credit(edit self, time: Duration) {
-  claim @is_paused == old @is_paused and @must_park() == (old self).must_park()
+  claim is_held_alike(self, old self)
 
   if @holder is :target(number) and not @is_on_break() { @jobs[number].credit(time) }
 }
@@ -265,7 +274,7 @@ fn Orders.end_visit(edit self) {
 
 // Returns true if the target is done. Otherwise it's back in its old place in the queue.
 fn Orders.hand_back(edit self, number: Size) -> Bool {
-  claim @is_paused == old @is_paused and @must_park() == (old self).must_park()
+  claim is_held_alike(self, old self)
 
   @jobs[number].finish_or_requeue()
   @head = first_queued(@jobs, min(@head, number))
@@ -274,21 +283,21 @@ fn Orders.hand_back(edit self, number: Size) -> Bool {
 
 // The target keeps its place in the queue, or returns to it.
 fn Orders.keep_waiting(edit self, number: Size, in_view: Moment) {
-  claim @is_paused == old @is_paused and @must_park() == (old self).must_park()
+  claim is_held_alike(self, old self)
 
   @jobs[number].wait(in_view)
   @head = min(@head, number)
 }
 
 fn Orders.give_up(edit self, number: Size, outcome: NotDone) {
-  claim @is_paused == old @is_paused and @must_park() == (old self).must_park()
+  claim is_held_alike(self, old self)
 
   @jobs[number].leave_queue(outcome)
   @head = first_queued(@jobs, @head)
 }
 
 fn Orders.note_parked(edit self) {
-  claim @is_paused == old @is_paused
+  claim @is_paused == old @is_paused and @current_break == old @current_break
   claim @must_park() == (@closing == :at_once or old @is_on_break() or old @is_recalled())
 
   @is_cancel_pending = false
