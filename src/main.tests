@@ -499,3 +499,75 @@ test "the target is in the queue for the very next line, also at a terminal" wit
     expect shown.contains("1. M31 for {left}") and shown.contains("M31: dropped, ")
   })
 }
+
+test "a flip, and the wait for a target to cross, count for nothing" with scenarios {
+  with_site(() => {
+    cables = `"wrap_limit_arcsec": 330000, "wrap_at_park_arcsec": 10000`
+    write_file("site.json", "\{\"latitude\": 51.5, \"longitude\": 0, {cables}, \"horizon\": [10]}")
+    options = "{evening} --quiet --until 2027-01-07T20:07:25Z --speed 100"
+    expect run_command(options, input: "add A 03:14 +30:00 5m\n")
+      == CommandResult { exit_code: 1, stdout: "queued A\nA: unfinished, 2 min\n" }
+  })
+}
+
+test "the report only counts tracking" with scenarios {
+  (until, speed, input, output) = each(
+    ("20:11:45", 150, "add A 03:19 +30:00 11m\n", "queued A\nA: unfinished, 10 min\n"),
+    (
+      "20:10:10",
+      125,
+      "add A 03:12 -20:00 5m\nadd B 02:00 -20:00 20m\n",
+      "queued A\nqueued B\nA: done, 5 min\nB: unfinished, 3 min\n",
+    ),
+    ("23:00:00", 200, "add A 03:12 -28:18 90m\n", "queued A\nA: hidden, 14 min\n"),
+    ("20:03:45", 60, "add A 03:11:43 -28:00 3m\n", "queued A\nA: unfinished, 2 min\n"),
+  )
+  with_site(() => {
+    expect run_night("--until 2027-01-07T{until}Z --speed {speed}", input)
+      == CommandResult { exit_code: 1, stdout: output }
+  })
+}
+
+const until_eleven = "--until 2027-01-07T23:00:00Z"
+
+// Suspends the program once its log has `cue`, while the mount's clock runs on at 600 times.
+fn run_suspended(options: Str, line: Str, cue: Str, pause: Duration) -> HostProcess {
+  write_site(720_000, "10")
+  process = start_command("{evening} --speed 600 {options}".trim())
+  process.type_text("{line}\n")
+  process.close_input()
+  while not process.stdout().contains(cue) { wait(1ms) }
+  process.signal(:stop)
+  wait(pause)
+  process.signal(:cont)
+  expect process.wait_for_exit(1m) is not none
+  process
+}
+
+test "time that the mount stands at the meridian in a suspended run isn't counted" with scenarios {
+  with_site(() => {
+    process = run_suspended(each(until_eleven, ""), "add A 03:19 +30:00 60m", "tracking A", 5.5s)
+    expect process.exit_code() == 0
+
+    // It has had 10 minutes when the flip ends, at 20:56.
+    expect process.stdout()
+      .lines()
+      .any(line => line.starts_with("21:46:") and line.ends_with(" A is done"))
+  })
+}
+
+test "a target that set after its flip, in a suspended run, is hidden" with scenarios {
+  with_site(() => {
+    process = run_suspended(until_eleven, "add A 03:19 -28:00 90m", "flip now", 9s)
+    expect last_lines(process.stdout(), 1) == ["A: hidden, 9 min"] and process.exit_code() == 1
+  })
+}
+
+test "without --until, a target that set in a suspended run has reached the mask" with scenarios {
+  with_site(() => {
+    process = run_suspended("", "add A 22:30 +00:00 60m", "tracking A", 6.5s)
+    expect last_lines(process.stdout(), 3)
+      == ["A has reached the horizon mask", "parking", "parked"]
+    expect process.exit_code() == 1
+  })
+}

@@ -75,3 +75,14 @@ wait "$pid" || code=$?
 [ "$code" = 143 ] || fail "expected exit code 143, but got $code"
 expect_line 'M31 canceled'
 tail -n 1 out | grep -q ' parked$' || fail 'expected the mount to be parked'
+
+# At the highest speed, the search for a path round a tall mask makes a flip take many minutes.
+echo '{"latitude":30,"longitude":0,"wrap_limit_arcsec":1296000,"horizon":[10,45,60,10,10,10,10,10,75,90,10,10]}' > site.json
+echo 'add A 03:17 -39:00 20m' | observe --until 2027-01-07T23:00:00Z --speed 3600 > out
+expect_line 'A: done, 20 min'
+
+# The log's times are rounded down, which can take a second from each of the two tracks.
+awk '{ split($1, clock, ":"); now = clock[1] * 3600 + clock[2] * 60 + clock[3] }
+     / ended: tracking A$/ { since = now }
+     / A has reached | A is done$/ { tracked += now - since }
+     END { if (tracked < 20 * 60 - 2) exit 1 }' out || fail "A wasn't tracked for 20 minutes"
