@@ -14,13 +14,15 @@ import ./sky
 const dusk = Moment.from_seconds(1_800_000_000)
 
 // The simulator, with a record of where it has been since the request before last. Its motors take
-// `slowness` times as long as they should.
+// `slowness` times as long as they should. `tracked` is how long it has really spent tracking at
+// each angle from the pole, whether or not anybody was asking.
 shared type TestMount {
   site: Site,
   simulator: Simulator,
   clock: MountClock,
   passed: List<Telemetry>,
   slowness: Int = 1,
+  tracked: Map<Int, Duration> = Map(),
 }
 
 fn TestMount.new(site: Site) -> TestMount {
@@ -42,19 +44,48 @@ fn TestMount.slow_down(edit self, slowness: Int) { @slowness = slowness }
 // Stops the mount dead, and shifts its declination axis by `swing`.
 fn TestMount.knock(edit self, swing: Int) {
   now = @clock.now()
+  @run_to(now)
   position = @simulator.telemetry(now).position
   @simulator = Simulator.new(Axes { ..position, swing: position.swing + swing }, now)
+}
+
+// To the program, this is as if it had been suspended for that long.
+fn TestMount.skip(edit self, time: Duration) { @clock.start += time }
+
+fn TestMount.run_to(edit self, now: Moment) {
+  while @latest().time < now {
+    // Each step is 0.4 degrees of a slew, or 0.25 of a track.
+    step = if @latest().motion is :slewing { 100ms } else { 1m }
+    (from, to) = (@latest().time, min(@latest().time + step, now))
+    @passed.push(@simulator.telemetry(to))
+    spent = time_spent_tracking(@simulator, from, to)
+    if spent > 0s {
+      @tracked.get_or_insert(@latest().position.swing.abs(), 0s) += spent
+    }
+  }
+}
+
+// Finds each change of motion to the millisecond.
+fn time_spent_tracking(simulator: Simulator, from: Moment, to: Moment) -> Duration {
+  (first, last) = (simulator.telemetry(from).motion, simulator.telemetry(to).motion)
+  if first == last or to - from <= 1ms {
+    return if first == :tracking or last == :tracking { to - from } else { 0s }
+  }
+
+  middle = from + (to - from) / 2
+  time_spent_tracking(simulator, from, middle) + time_spent_tracking(simulator, middle, to)
+}
+
+fn TestMount.time_at(self, declination: Int) -> Duration {
+  toward_pole = if @site.latitude < 0.0 { -declination } else { declination }
+  @tracked.get(90 * 3600 - toward_pole) else 0s
 }
 
 TestMount is Mount {
   fn exchange(edit self, line: Str) -> Mount.exchange {
     now = dusk + (@clock.now() - dusk) / @slowness
     @passed = [@latest()]
-    while @latest().time < now {
-      // Each step is 0.4 degrees of a slew, or 0.25 of a track.
-      step = if @latest().motion is :slewing { 100ms } else { 1m }
-      @passed.push(@simulator.telemetry(min(@latest().time + step, now)))
-    }
+    @run_to(now)
 
     var reply = protocol.parse_reply(@simulator.answer(line, now)) else panic("the line is valid")
     reply.telemetry.time = @clock.now()
@@ -101,6 +132,14 @@ fn fly(poll_interval: Duration = 1s, until: Duration? = none, observer: fn()) {
   })
 
   expect Mount.latest().position == site.park() and Mount.latest().motion == :still
+
+  // No target has been credited with more time than the mount has tracked it.
+  var credited = Map<Int, Duration>()
+  for job in Desk.all_jobs() {
+    credited.get_or_insert(job.target.coordinates.declination, 0s) += job.had
+  }
+
+  for declination, time in credited { expect time <= Mount.time_at(declination) }
 }
 
 // What has happened, in short. Every slew has to have ended, once, before the next began.
@@ -1018,4 +1057,49 @@ test "whatever the line loses or delays, a break isn't credited, and the target 
   }))
 
   expect report() == ["a: done, 0 min"]
+}
+
+// The hour angles and declinations of targets whose tracks soon end, in `field_with_mast`. The last
+// one sets about 20 minutes after its flip.
+const cut_short: List<(F64, F64)> = [
+  (-53.8, 0.0),
+  (89.2, 0.01),
+  (-1.5, 30.0),
+  (179.0, 70.0),
+  (-0.5, -39.7),
+]
+
+test "however late the reports come, a target is only done if the mount has tracked it enough" (
+  seed: u32,
+) {
+  set_time_limit(120s)
+  var rng = random.new(seed)
+  Mount.move_to(Site { ..field_with_mast(), wrap_limit_arcsec: each(320_400, 648_000) })
+  until = each(none, some(1m * rng.between(1, 90)))
+  for number, (hour_angle, declination) in rng.sample(cut_short, 2) {
+    queue("{number}", hour_angle, declination, 1s * rng.between(1, 1800))
+  }
+
+  fly(poll_interval: 10s, until: until, () => {
+    for _ in 0..6 {
+      _ = tasks.sleep(1s * rng.below(120))
+      match rng.below(12) {
+        0 => Mount.knock(0)
+        1 if until is not none => take_break(30s)
+        2..=4 => Mount.skip(1m * rng.below(40))
+        else => Mount.skip(1s * rng.below(90))
+      }
+    }
+  })
+
+  lines = story()
+  for job in Desk.all_jobs() {
+    if lines.has("{job.target.name} is done") {
+      expect Mount.time_at(job.target.coordinates.declination) >= job.target.duration
+    } else if until is none {
+      expect not Logbook.is_clean()
+    } else {
+      expect job.outcome() != :done
+    }
+  }
 }
