@@ -15,6 +15,7 @@
 8. Waiting never gets round the cables, the mask, the pier side or my cancel.
 9. During a break, the mount goes nowhere but to park.
 10. A break takes nothing from the time that a target is owed, and doesn't count as time that it has had.
+11. A target is never credited with more time than the mount has tracked it, however late the program learns what happened.
 
 ## Other rules
 - The sign rule: a negative hour angle puts the telescope on the west side of the pier, and zero or more puts it on the east, in both hemispheres. So a target that never sets also needs a flip where it passes under the pole.
@@ -31,7 +32,9 @@
 - The mount turns the shorter way, unless the cables forbid it or would end the track before the target's time is up. If a track does reach the wrap limit, a fresh slew unwinds the cables, or else the target is refused.
 - A flip falls due at the meridian, with no tracking past it. A target that would cross within 10 s of the mount's arrival is met just after it has. One that would reach the mask or the wrap limit that soon is refused.
 - If the cables or the want of a path keep the mount from a target that crosses the meridian within 5 minutes, it's met from the other side, just after it has crossed.
-- A target's time runs from when it's first tracked, and includes its flips. A flip that has begun is finished, even if the time runs out meanwhile.
+- Only tracking counts toward a target's time. A flip, a slew to unwind, and any wait around them count for nothing.
+- Each track counts from the first report that shows the mount on it, so one that's over before that counts for nothing. After a fault, it counts up to the last report that showed it tracking.
+- If a track ends before the target's time is up, and the program only learns of it afterward, the target isn't done. The program goes on as it would have at the track's end.
 - Without `--until`, a refused target, or one that has set, is dropped and the queue goes on. The mount parks when the queue is empty.
 - A cancel while tracking parks too, and the canceled target isn't queued again. Nothing interrupts parking, except as below for a mount that had nothing to take, or whose break is over.
 - A mount that stalls, leaves its path or loses its target is treated as a cancel. So is one that's still slewing at its deadline, which is 5 s more than twice the time that it would take to slew the whole course, track included, or else the start of the track if that's later.
@@ -49,17 +52,16 @@
 - A target that would be refused keeps its place, and the log says why, once for each wait, even if the reason changes. It's refused for good as soon as the mask is found to hide it until the end. That's judged every 20 s of the night, from 15 s ahead, so a shorter glimpse may not count.
 - A target whose turn never came is `unfinished`, even if it never rose.
 - With nothing to take, the mount parks. It looks again whenever a target is added, and every 10 s. It does so on the way to park too, and turns back for a target, unless it's parking for a cancel, a fault or the end.
-- A target that's cut short by the mask, the cables or a refused flip returns to its old place. Its time stops where its track ended, until it's tracked again. A slew that unwinds the cables counts as a flip.
-- If a track ends before the target's time is up, and the program only learns of it afterward, the target isn't done. It returns to the queue for the rest.
+- A target that's cut short by the mask, the cables or a refused flip returns to its old place.
 - `list` rounds each target's time left up to a second. `drop` removes a waiting target, and `finish` and the end of input wait for one. A cancel while the mount waits, or parks to wait, only pauses the queue.
-- The report is in the order that the targets were added. Its times are rounded down to minutes, and leave out parking after an abort, and anything after the end.
-- If both a cancel and a `quit` or a signal stop a target, the first decides between `canceled` and `unfinished`. A target that's stopped during a flip, other than by a break, isn't `done`, even if its time ran out in that flip.
+- The report is in the order that the targets were added. Its times are rounded down to minutes, and leave out anything after the end.
+- If both a cancel and a `quit` or a signal stop a target, the first decides between `canceled` and `unfinished`.
 - The report is the last output. A line that's read after it gets no answer, and adds nothing.
 
 ### Breaks
 - A break's time is counted from the mount's first report after the command, so it's never short. Its answer rounds the time up to a second, as `list` does.
 - A bad TIME is complained of ahead of a missing `--until`. A TIME of several words is a bad one.
-- The target is back in the queue before the next line is read, with its time counted up to the mount's last report. If the mount was parking to get a fresh start at it, that trip isn't counted. If its time has run out, as in a flip, it's `done`.
+- The target is back in the queue before the next line is read, with its time counted up to the mount's last report. If its time has just run out, it's `done`.
 - A target that a cancel, a fault, a `quit` or the night's end has already stopped isn't brought back by a break. A cancel after the break only pauses the queue.
 - No target is looked at during a break, so one that sets in a break that lasts until the end is `unfinished`.
 - If a break is over before the mount has parked, the mount turns back for a target, unless it's parking to end a slew, to get a fresh start, or for a cancel or a fault.

@@ -67,6 +67,7 @@ pub shared port Desk = Orders {
   peek,
   next_target,
   credit,
+  time_left,
   end_visit,
   hand_back,
   keep_waiting,
@@ -264,6 +265,8 @@ fn Orders.credit(edit self, time: Duration) {
 
   if @holder is :target(number) and not @is_on_break() { @jobs[number].credit(time) }
 }
+
+fn Orders.time_left(self, number: Size) -> Duration { @jobs[number].time_left() }
 
 // The pilot has left its target.
 fn Orders.end_visit(edit self) {

@@ -12,8 +12,7 @@ import ./protocol { Mount, Telemetry }
 import ./routes { is_safe }
 import ./site { Site }
 import ./slew { Slew, is_parked }
-import ./timer { Timer }
-import ./watch { Watch }
+import ./watch { Watch, time_tracked }
 
 // How many times in a row the mount may set off for a target, or park to get a better start.
 const max_tries = 3
@@ -179,36 +178,32 @@ fn Pilot.visit(edit self, job: Job) {
   claim before Desk.keep_waiting(_, _) { last Desk.is_recalled returned false }
   claim before Desk.hand_back(_) { last Desk.is_recalled returned false }
 
-  var timer = Timer.new(job.time_left(), @night_end)
-  parting = @observe(job.target, edit timer)
+  parting = @observe(job.number, job.target)
   is_recalled = Desk.is_recalled()
   Desk.end_visit()
 
   // A break has put the target back in the queue, and it may have been dropped since.
   if is_recalled { return }
+  if parting is :time_up and Desk.hand_back(job.number) {
+    Logbook.record(:observed(job.target.name))
+  }
+
   end = @night_end else {
-    if parting is :time_up { Logbook.record(:observed(job.target.name)) }
     if parting is :refused(refusal) { Logbook.record(:refused(job.target.name, refusal)) }
     return
   }
 
   match parting {
-    // The track or the night may have ended first, between two of the mount's reports.
-    :time_up => if Desk.hand_back(job.number) {
-      Logbook.record(:observed(job.target.name))
-    } else if @has_night_ended() {
-      Logbook.record(:aborting(job.target.name, :night_ended))
-    }
     :reached_mask => @put_off(job, :below_mask, end)
     :refused(refusal) => @put_off(job, refusal, end)
     :aborted(:canceled) => if Desk.is_canceled() { Desk.give_up(job.number, :canceled) }
-    :aborted(:night_ended) => {}
+    :time_up | :aborted(:night_ended) => {}
     :aborted(:missed | :fault(_)) | :out_of_tries => Desk.give_up(job.number, :failed)
   }
 }
 
 // Slews to the target and tracks it until its time is up. Each flip on the way is a fresh slew.
-fn Pilot.observe(edit self, target: Target, edit timer: Timer) -> Parting {
+fn Pilot.observe(edit self, number: Size, target: Target) -> Parting {
   claim before Link.slew(_, _, course) {
     course.track is none or planner.keeps_sign_rule(old @site, target.coordinates, course)
   }
@@ -226,38 +221,27 @@ fn Pilot.observe(edit self, target: Target, edit timer: Timer) -> Parting {
   claim before Pilot.poll_or_cancel(_) { last Desk.must_park returned false }
 
   loop {
-    plan = @acquire(target, edit timer) catch parting { return parting }
-    due = timer.start(@link.latest.time)
-    trouble = @track(plan, due, edit timer)
-    @count_time(edit timer, plan.ends)
-    if trouble is some(reason) { return @abort(target.name, reason) }
-
-    // In a night with an end, a target is owed the rest of its time if its track ended first.
-    is_time_up = @link.latest.time >= due and (@night_end is none or plan.ends >= due)
-    if is_time_up or @has_night_ended() { continue }
+    plan = @acquire(target, Desk.time_left(number)) catch parting { return parting }
+    if @track(number, plan.course) is some(reason) { return @abort(target.name, reason) }
+    if Desk.time_left(number) <= 0s or @has_night_ended() { continue }
 
     Logbook.record(:track_ended(target.name, plan.limit))
     if plan.limit == :horizon { return :reached_mask }
   }
 }
 
-// Gets the mount onto the target, and returns the plan that it's tracking by. Fails with a Parting
-// if there's no more to be done for this target now.
-fn Pilot.acquire(edit self, target: Target, edit timer: Timer) -> Plan {
+// Gets the mount onto a target that has `wanted` left, and returns the plan that it's tracking by.
+// Fails with a Parting if there's no more to be done for this target now.
+fn Pilot.acquire(edit self, target: Target, wanted: Duration) -> Plan {
   claim Pilot.slew.calls.size <= 3 and Pilot.park.calls.size <= 3
 
   // No slew begins once the target's time is up.
-  claim before Pilot.slew(pilot, _, _, _) {
-    if (old timer).due() is some(due) { pilot.link.latest.time < due }
-  }
+  claim if wanted <= 0s { Pilot.slew never called }
 
-  (due, duration) = (timer.due(), timer.wanted)
   for _ in 0..max_tries {
     way_back = @halt()
     Telemetry { time: now, position, .. } = @link.latest
     if Desk.must_park() { fail @abort(target.name, :canceled) }
-
-    wanted = due.map(end => end - now) else duration
     if wanted <= 0s { fail Parting.time_up }
     if @has_night_ended() { fail @abort(target.name, :night_ended) }
 
@@ -265,16 +249,15 @@ fn Pilot.acquire(edit self, target: Target, edit timer: Timer) -> Plan {
       if not @would_parking_help(target, refusal) { fail Parting.refused(refusal) }
       @park()
       Logbook.record(:parked)
-      @count_time(edit timer)
       continue
     }
 
     @slews += 1
-    wanted_until = due else plan.starts + wanted
+    wanted_until = plan.starts + wanted
     departure = Departure { number: @slews, target: target.name, plan, wanted_until }
-    match @slew(departure, way_back, edit timer) {
+    match @slew(departure, way_back) {
       :tracking => return plan
-      :parked(:missed) => @count_time(edit timer)
+      :parked(:missed) => {}
       :parked(reason) => fail Parting.aborted(reason)
     }
   }
@@ -323,7 +306,7 @@ fn Pilot.set_off(edit self, course: Course, way_back: Path) -> Watch {
   Watch.new(course, @link.latest)
 }
 
-fn Pilot.slew(edit self, departure: Departure, way_back: Path, edit timer: Timer) -> Ending {
+fn Pilot.slew(edit self, departure: Departure, way_back: Path) -> Ending {
   proved require may_set_off(@site, departure.plan.course, way_back)
   claim before Link.slew(_, _, course) {
     Slew.begin called
@@ -350,11 +333,7 @@ fn Pilot.slew(edit self, departure: Departure, way_back: Path, edit timer: Timer
 
   slew = Slew.begin(departure)
   watch = @set_off(departure.plan.course, way_back)
-  trouble = @approach(watch, edit timer)
-
-  // A flip counts toward the target's time, but parking after an abort doesn't.
-  @count_time(edit timer)
-  some(reason) = trouble else {
+  some(reason) = @approach(watch) else {
     slew.end_tracking(@link.latest)
     return :tracking
   }
@@ -366,7 +345,7 @@ fn Pilot.slew(edit self, departure: Departure, way_back: Path, edit timer: Timer
 }
 
 // Waits for the mount to be on its target. Returns the reason if it has to give up.
-fn Pilot.approach(edit self, take watch: Watch, edit timer: Timer) -> Abort? {
+fn Pilot.approach(edit self, take watch: Watch) -> Abort? {
   claim if result is none {
     @link.latest.motion == :tracking
       and (old watch).course.is_tracking_at(@link.latest.time)
@@ -379,7 +358,6 @@ fn Pilot.approach(edit self, take watch: Watch, edit timer: Timer) -> Abort? {
 
   while not Desk.must_park() {
     if @has_night_ended() { return :night_ended }
-    @count_time(edit timer)
     match watch.assess(@link.latest) {
       :under_way => @poll_or_cancel()
       :on_target => return none
@@ -391,32 +369,34 @@ fn Pilot.approach(edit self, take watch: Watch, edit timer: Timer) -> Abort? {
   :canceled
 }
 
-// Follows the target until `end`, or until the track or the night ends. Returns the reason if it
+// Follows the target until its time is up, or the track or the night ends. Returns the reason if it
 // has to give up.
-fn Pilot.track(edit self, plan: Plan, end: Moment, edit timer: Timer) -> Abort? {
+fn Pilot.track(edit self, number: Size, course: Course) -> Abort? {
   claim if last Desk.must_park returned true { result == :canceled }
   claim before Link.poll(_) { has_looked_for_cancel() }
 
-  var watch = Watch.new(plan.course, @link.latest)
+  var watch = Watch.new(course, @link.latest)
   while not Desk.must_park() {
-    @count_time(edit timer, plan.ends)
     match watch.assess(@link.latest) {
       :faulty(fault) => return :fault(fault)
       :at_end => return none
-      :under_way | :on_target => if @link.latest.time >= end or @has_night_ended() { return none }
+      :under_way | :on_target => if Desk.time_left(number) <= 0s or @has_night_ended() {
+        return none
+      }
     }
 
-    @poll_or_cancel()
+    @poll_and_credit(course)
   }
 
   :canceled
 }
 
-// Credits the target with its time up to the latest report, or to the end of its track if that came
-// first. That's done at each report, so the desk always knows what the target has left.
-fn Pilot.count_time(self, edit timer: Timer, track_ends: Moment? = none) {
-  now = @link.latest.time
-  Desk.credit(timer.run_to(min(now, track_ends else now)))
+// Credits the target with the tracking that the next report shows. That's done at each report, so
+// the desk always knows what the target has left.
+fn Pilot.poll_and_credit(edit self, course: Course) {
+  earlier = @link.latest
+  @poll_or_cancel()
+  Desk.credit(time_tracked(course, earlier, @link.latest, @night_end))
 }
 
 // A fault is treated as a cancel, so a mount that misbehaves isn't sent anywhere else unasked.

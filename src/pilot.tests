@@ -184,16 +184,11 @@ test "a flip that falls due while tracking runs as a fresh slew" {
   ]
 }
 
-test "a target gets its time from when it's first tracked, with or without a flip" {
+test "a target is tracked for its time, with or without a flip" {
   (hour_angle, duration) = (each(-0.5, 20.0), each(1m, 5m, 20m))
   queue("a", hour_angle, 30.0, duration)
   fly(() => {})
-  times = Logbook.take_unshown().filter_map(entry => match entry {
-    :event(time, :slew_ended(1, _, :tracking) | :observed(_)) => some(time)
-    else => none
-  })
-
-  expect times is [tracked, done] and duration <= done - tracked <= duration + 1s
+  expect duration <= time_by_log(Logbook.take_unshown(), "a").0 <= duration + 1s
 }
 
 test "a target that never sets gets a flip under the pole too" {
@@ -527,16 +522,6 @@ test "at the night's end the mount parks, whether it's slewing, tracking or flip
 
 fn report() -> List<Text> { Desk.all_jobs().map(job => job.report_line()) }
 
-// How long it was from when the first slew ended until the first abort.
-fn time_until_abort() -> Duration {
-  times = Logbook.take_unshown().filter_map(entry => match entry {
-    :event(time, :slew_ended(1, _, :tracking) | :aborting(..)) => some(time)
-    else => none
-  })
-
-  times[1] - times[0]
-}
-
 type Stop = cancel | quit | cancel_then_quit | quit_then_cancel | stall
 
 test "a target that's stopped has had its time until then, and the word says what stopped it" {
@@ -560,7 +545,7 @@ test "a target that's stopped has had its time until then, and the word says wha
   })
 
   expect Desk.all_jobs()[0].outcome() == outcome
-  expect Desk.all_jobs()[0].had == time_until_abort()
+  expect Desk.all_jobs()[0].had == time_by_log(Logbook.take_unshown(), "a").0
   expect report()[1] == "b: unfinished, 0 min"
 }
 
@@ -747,30 +732,35 @@ fn can_reach(site: Site, target: sky.Coordinates, time: Moment) -> Bool {
   true
 }
 
-// How long the log says that this target has had, and in how many stretches.
+// How long the log says that this target has been tracked, and in how many stretches.
 fn time_by_log(entries: [logbook.Entry], name: Str) -> (Duration, Int) {
-  var total = 0s, stretches = 0, since: Moment? = none
+  var total = 0s, stretches = 0, since: Moment? = none, track_ends = dusk
   for entry in entries {
     :event(time, event) = entry else continue
     match event {
-      :slew_ended(_, target, :tracking) if target == name => since = since else time
-      :aborting(_, :missed) => {}
-      :observed(_)
-          | :waiting(..)
-          | :refused(..)
-          | :aborting(..)
-          | :gave_up(_)
-          | :stopped_for_break(_) => {
-        if since.take() is some(start) {
-          total += time - start
-          stretches += 1
-        }
+      :slew_began(departure) => track_ends = departure.plan.ends
+      :slew_ended(_, target, :tracking) if target == name => since = time
+      :observed(_) | :track_ended(..) | :aborting(..) | :stopped_for_break(_) => {
+        start = since.take() else continue
+        seen = if event is :aborting(_, :fault(_)) { last_seen_tracking(time) } else { time }
+        total += min(seen, track_ends) - start
+        stretches += 1
       }
       else => {}
     }
   }
 
   (total, stretches)
+}
+
+fn last_seen_tracking(before: Moment) -> Moment {
+  times = Mount.exchange.calls.filter_map(call => {
+    :ok(line) = call.result else return none
+    Telemetry { time, motion, .. } = (try protocol.parse_reply(line)).telemetry
+    if motion == :tracking and time <= before { some(time) } else { none }
+  })
+
+  times.last() else panic("the mount has been seen tracking")
 }
 
 // Targets on the equator, most of which soon come into reach or go out of it.
@@ -873,13 +863,14 @@ test "a target whose time is up just after the night's end is said to be stopped
 }
 
 test "the desk knows how long a target has had while it's still being tracked or flipped" {
-  pause = each(30s, 110s)
+  // It reaches the meridian after 93 s.
+  (pause, had) = each((30s, 30s), (110s, 93s))
   queue("a", -0.5, 30.0, 1h)
   fly(until: 10m, () => {
     wait_for("tracking a")
     _ = tasks.sleep(pause)
     expect Logbook.latest().activity == if pause == 30s { "tracking a" } else { "slewing to a" }
-    expect pause - 1s <= Desk.all_jobs()[0].had <= pause + 1s
+    expect had - 1s <= Desk.all_jobs()[0].had <= had + 1s
   })
 }
 
@@ -1020,15 +1011,25 @@ test "a break during the last of three tries doesn't fail the target" {
   expect report() == ["a: unfinished, 0 min"]
 }
 
-test "a target whose time has run out in a flip is done when a break stops that" {
+test "a target that a break stops in a flip is owed what it was at the meridian" {
   queue("a", -0.5, 30.0, 110s)
   fly(until: 1h, () => {
     _ = tasks.sleep(150s)
     take_break(2h)
   })
 
-  expect story()[3..] == ["flip to a, east", "a stopped for a break", "a is done", "ends parked"]
-  expect report() == ["a: done, 1 min"]
+  entries = Logbook.take_unshown()
+  expect Desk.waiting().map(job => job.time_left()) == [110s - time_by_log(entries, "a").0]
+  expect tell(entries)[3..] == ["flip to a, east", "a stopped for a break", "ends parked"]
+  expect report() == ["a: unfinished, 1 min"]
+}
+
+test "a target whose time has just run out when a break comes is done" {
+  queue("a", -0.5, 30.0, 110s)
+  _ = Desk.next_target(0)
+  Desk.credit(110s)
+  take_break(2h)
+  expect story() == ["a stopped for a break", "a is done"] and report() == ["a: done, 1 min"]
 }
 
 test "a break that outlasts the night leaves a target unfinished, even one that never rises" {

@@ -254,7 +254,7 @@ fn plan_winding(site: Site, from: Axes, target: Coordinates, starts: Moment, wra
 
   side = sky.side_for(hour_angle)
   flips_now = from.side() is some(present) and present != side
-  Plan { course, side, flips_now, starts, ends: starts + sky.time_to_turn(end.wrap - wrap), limit }
+  Plan { course, side, flips_now, starts, ends: sky.when_turned(starts, end.wrap - wrap), limit }
 }
 
 // Plans to meet the target at `starts`, whether or not the mount can get there by then.

@@ -52,6 +52,14 @@ pub fn time_to_turn(angle: Int) -> Duration {
   Duration.from_ms(ms)
 }
 
+// The first time at which the sky has turned by `angle` since `start`. That can be up to 1" of
+// turning sooner than `time_to_turn` gives, since `start` falls partway through an arcsecond.
+pub fn when_turned(start: Moment, angle: Int) -> Moment {
+  turned = sidereal_time(start) + angle - sidereal_time_at_j2000
+  ms = turned.mul_div(sidereal_ms, sidereal_angle, :ceiling) else panic("the angle is a few turns")
+  Moment.from_ms(j2000_ms + ms)
+}
+
 // How far west of the meridian this place is, as seen from `longitude`, which is positive east.
 pub fn Coordinates.hour_angle(self, longitude: SignedAngle, time: Moment) -> SignedAngle {
   signed(sidereal_time(time) + longitude - @right_ascension)

@@ -53,3 +53,13 @@ test parse_declination {
   "-+1:00"    => none
   "1:2:3:4"   => none
 }
+
+test "when_turned is the first moment that the sky has turned that far" (
+  seconds: u32,
+  angle: RightAscension,
+) {
+  start = Moment.from_seconds(seconds)
+  end = when_turned(start, angle)
+  expect sidereal_time(end) - sidereal_time(start) == angle
+  expect sidereal_time(end - 1us) - sidereal_time(start) == angle - 1
+}

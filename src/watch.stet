@@ -1,6 +1,7 @@
 // Compares the mount's telemetry with the course that it was given.
 import ./course { Course, slew_time }
 import ./protocol { Telemetry }
+import ./sky
 
 // How long a slewing mount may stand in one place.
 const stall_time = 5s
@@ -43,14 +44,38 @@ pub fn Watch.assess(edit self, report: Telemetry) -> Progress {
   if not @course.has(report.position) { return :faulty(:strayed) }
 
   match report.motion {
-    :still if report.position == @course.end() => :at_end
+    :still if is_at_end(@course, report) => :at_end
     :slewing if report.time > @deadline => :faulty(:overdue)
     :slewing if report.time - @last_moved.time <= stall_time => :under_way
     :waiting if @course.track is some(track) and report.time < track.starts => :under_way
     :still | :slewing | :waiting => :faulty(:stalled)
-    :tracking
-      if @course.is_tracking_at(report.time)
-        and report.position == @course.tracked_position(report.time) => :on_target
+    :tracking if is_on_target(@course, report) => :on_target
     :tracking => :faulty(:off_target)
   }
+}
+
+fn is_on_target(course: Course, report: Telemetry) -> Bool {
+  report.motion == :tracking
+    and course.is_tracking_at(report.time)
+    and report.position == course.tracked_position(report.time)
+}
+
+fn is_at_end(course: Course, report: Telemetry) -> Bool {
+  report.motion == :still and report.position == course.end()
+}
+
+// How long two reports in a row show the mount to have tracked, before the night's end. They may be
+// hours apart. If the later one shows a fault, there's no telling when that began, so none counts.
+pub fn time_tracked(
+  course: Course,
+  earlier: Telemetry,
+  later: Telemetry,
+  night_end: Moment?,
+) -> Duration {
+  track = course.track else return 0s
+  if not is_on_target(course, earlier) { return 0s }
+  if not is_on_target(course, later) and not is_at_end(course, later) { return 0s }
+
+  track_end = sky.when_turned(track.starts, course.tracked_leg().length())
+  max(min(min(later.time, track_end), night_end else track_end) - earlier.time, 0s)
 }
