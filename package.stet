@@ -6,4 +6,5 @@ limits src/main.stet
   only src/link may use src/protocol.Mount
   only src/pilot may use src/link.Link.slew
   only src/pilot may use src/desk.Desk.note_parked
+  only src/pilot may use src/desk.Desk.credit
   only src/console may use src/desk.Desk.resume

@@ -261,6 +261,10 @@ fn Orders.next_target(edit self, from: Size = 0) -> Job? {
 
 // Adds to the time that the target with the mount has had. Nothing counts during a break.
 fn Orders.credit(edit self, time: Duration) {
+  claim every number, job in old @jobs {
+    @jobs[number].had - job.had <= if @holder == :target(number) { max(time, 0s) } else { 0s }
+  }
+
   claim is_held_alike(self, old self)
 
   if @holder is :target(number) and not @is_on_break() { @jobs[number].credit(time) }
@@ -277,6 +281,7 @@ fn Orders.end_visit(edit self) {
 
 // Returns true if the target is done. Otherwise it's back in its old place in the queue.
 fn Orders.hand_back(edit self, number: Size) -> Bool {
+  claim result == (@jobs[number].had >= @jobs[number].target.duration)
   claim is_held_alike(self, old self)
 
   @jobs[number].finish_or_requeue()

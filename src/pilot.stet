@@ -56,6 +56,11 @@ pub fn run(site: Site, poll_interval: Duration, night_end: Moment?) {
   // Each course is on the trail.
   claim never uses Link.slew except [Pilot.set_off]
 
+  // A target is only credited with time by two reports in a row, on the course that it's tracked
+  // by.
+  claim never uses Desk.credit except [Pilot.poll_and_credit]
+  claim never uses Pilot.poll_and_credit except [Pilot.track]
+
   // A cancel stays pending until the mount reports that it's parked.
   claim never uses Desk.note_parked except [Pilot.note_parked]
   claim never uses Desk.resume
@@ -178,6 +183,11 @@ fn Pilot.visit(edit self, job: Job) {
   claim before Desk.keep_waiting(_, _) { last Desk.is_recalled returned false }
   claim before Desk.hand_back(_) { last Desk.is_recalled returned false }
 
+  // The log only calls a target done if the desk has counted all its time.
+  claim before Logbook.record(event) {
+    if event is :observed(_) { last Desk.hand_back(job.number) returned true }
+  }
+
   parting = @observe(job.number, job.target)
   is_recalled = Desk.is_recalled()
   Desk.end_visit()
@@ -220,6 +230,14 @@ fn Pilot.observe(edit self, number: Size, target: Target) -> Parting {
 
   claim before Pilot.poll_or_cancel(_) { last Desk.must_park returned false }
 
+  // It's for the desk to say whether the target is done.
+  claim before Logbook.record(event) { event is not :observed(_) }
+
+  // Time is counted on the course that the mount was last sent on.
+  claim before Pilot.poll_and_credit(_, course) {
+    last Link.slew(_, _, sent) returned _ and identical(sent, course)
+  }
+
   loop {
     plan = @acquire(target, Desk.time_left(number)) catch parting { return parting }
     if @track(number, plan.course) is some(reason) { return @abort(target.name, reason) }
@@ -234,6 +252,9 @@ fn Pilot.observe(edit self, number: Size, target: Target) -> Parting {
 // Fails with a Parting if there's no more to be done for this target now.
 fn Pilot.acquire(edit self, target: Target, wanted: Duration) -> Plan {
   claim Pilot.slew.calls.size <= 3 and Pilot.park.calls.size <= 3
+  claim if succeeds {
+    last Link.slew(_, _, sent) returned _ and identical(sent, result.course)
+  }
 
   // No slew begins once the target's time is up.
   claim if wanted <= 0s { Pilot.slew never called }
@@ -318,6 +339,10 @@ fn Pilot.slew(edit self, departure: Departure, way_back: Path) -> Ending {
     line.latest == old @link.latest or leads_to_park(old @site, course)
   }
 
+  claim if result is :tracking {
+    last Link.slew(_, _, sent) returned _ and identical(sent, departure.plan.course)
+  }
+
   claim Slew.begin.calls.size == 1
   claim if result is :tracking { Slew.end_tracking called } else { Slew.end_parked called }
   claim if last Desk.must_park returned true { result == :parked(:canceled) }
@@ -373,6 +398,7 @@ fn Pilot.approach(edit self, take watch: Watch) -> Abort? {
 // has to give up.
 fn Pilot.track(edit self, number: Size, course: Course) -> Abort? {
   claim if last Desk.must_park returned true { result == :canceled }
+  claim before Pilot.poll_and_credit(_, counted) { identical(counted, course) }
   claim before Link.poll(_) { has_looked_for_cancel() }
 
   var watch = Watch.new(course, @link.latest)
@@ -394,6 +420,10 @@ fn Pilot.track(edit self, number: Size, course: Course) -> Abort? {
 // Credits the target with the tracking that the next report shows. That's done at each report, so
 // the desk always knows what the target has left.
 fn Pilot.poll_and_credit(edit self, course: Course) {
+  claim Desk.credit.calls.size == 1
+  claim last Desk.credit(time) returned _
+    and time == time_tracked(course, old @link.latest, @link.latest, @night_end)
+
   earlier = @link.latest
   @poll_or_cancel()
   Desk.credit(time_tracked(course, earlier, @link.latest, @night_end))

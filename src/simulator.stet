@@ -42,6 +42,13 @@ pub fn Simulator.telemetry(self, time: Moment) -> Telemetry {
   Telemetry { time, position, motion }
 }
 
+// A mount that has been seen tracking goes on until its track ends, however long it's left alone.
+pub proof fn keeps_tracking(mount: Simulator, seen: Moment, time: Moment) {
+  require mount.began <= seen, mount.telemetry(seen).motion == :tracking
+  require time - seen >= 1ms, mount.course.is_tracking_at(time)
+  claim mount.telemetry(time).motion == :tracking
+}
+
 pub fn Simulator.answer(edit self, line: Str, now: Moment) -> Text {
   // The mount only goes where it was already going, or where this line sends it.
   claim every point: Axes {

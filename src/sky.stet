@@ -55,6 +55,10 @@ pub fn time_to_turn(angle: Int) -> Duration {
 // The first time at which the sky has turned by `angle` since `start`. That can be up to 1" of
 // turning sooner than `time_to_turn` gives, since `start` falls partway through an arcsecond.
 pub fn when_turned(start: Moment, angle: Int) -> Moment {
+  claim every time: Moment {
+    (time >= result) == (sidereal_time(time) - sidereal_time(start) >= angle)
+  }
+
   turned = sidereal_time(start) + angle - sidereal_time_at_j2000
   ms = turned.mul_div(sidereal_ms, sidereal_angle, :ceiling) else panic("the angle is a few turns")
   Moment.from_ms(j2000_ms + ms)

@@ -64,6 +64,10 @@ fn is_at_end(course: Course, report: Telemetry) -> Bool {
   report.motion == :still and report.position == course.end()
 }
 
+spec fn is_observing_at(course: Course, time: Moment, night_end: Moment?) -> Bool {
+  course.is_tracking_at(time) and if night_end is some(end) { time < end }
+}
+
 // How long two reports in a row show the mount to have tracked, before the night's end. They may be
 // hours apart. If the later one shows a fault, there's no telling when that began, so none counts.
 pub fn time_tracked(
@@ -72,6 +76,35 @@ pub fn time_tracked(
   later: Telemetry,
   night_end: Moment?,
 ) -> Duration {
+  claim 0s <= result <= max(later.time - earlier.time, 0s)
+  claim if result > 0s {
+    earlier.motion == :tracking
+      and earlier.position == course.tracked_position(earlier.time)
+      and later.position
+        == if later.motion == :tracking {
+          course.tracked_position(later.time)
+        } else {
+          course.end()
+        }
+  }
+
+  // Every moment that counts is on the track, and before the night's end.
+  claim every time: Moment {
+    if earlier.time <= time and time - earlier.time < result {
+      is_observing_at(course, time, night_end)
+    }
+  }
+
+  // Between two sound reports, every such moment counts.
+  claim every time: Moment {
+    if is_on_target(course, earlier)
+        and (is_on_target(course, later) or is_at_end(course, later))
+        and earlier.time <= time < later.time
+        and is_observing_at(course, time, night_end) {
+      time - earlier.time < result
+    }
+  }
+
   track = course.track else return 0s
   if not is_on_target(course, earlier) { return 0s }
   if not is_on_target(course, later) and not is_at_end(course, later) { return 0s }
