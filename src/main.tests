@@ -571,3 +571,36 @@ test "without --until, a target that set in a suspended run has reached the mask
     expect process.exit_code() == 1
   })
 }
+
+fn write_site_at_30_north(wrap_limit: Int) {
+  limits = "\"wrap_limit_arcsec\": {wrap_limit}, \"horizon\": [10]"
+  write_file("site.json", "\{\"latitude\": 30, \"longitude\": 0, {limits}}")
+}
+
+// The wrap that each slew in the log goes to, in degrees.
+fn wraps_reached(output: Str) -> List<Int> {
+  output.lines().filter_map(line => {
+    wrap = (try line.cut_text("\" to ").1).cut('"').0
+    (try wrap.to_int()) / 3600
+  })
+}
+
+test "the mount turns the shorter way, though the longer takes no more time" with scenarios {
+  with_site(() => {
+    write_site_at_30_north(1_296_000)
+    result =
+      run_command("{evening} --speed 100", input: "add A 02:30 -15:00 1m\nadd B 04:00 -15:00 1m\n")
+    expect result.exit_code == 0 and wraps_reached(result.stdout) == [-80, 77]
+  })
+}
+
+test "going back and forth doesn't wind up long cables" with scenarios {
+  with_site(() => {
+    write_site_at_30_north(1_000_000_000)
+    pair = "add Sculptor 00:47:33 -25:17:18 1s\nadd M79 05:24:11 -24:31:27 1s\n"
+    result =
+      run_command("site.json --start 2027-01-07T20:10:00Z --speed 100", input: pair.repeat(12))
+    wraps = wraps_reached(result.stdout)
+    expect result.exit_code == 0 and wraps.size == 24 and wraps.all(wrap => wrap.abs() <= 90)
+  })
+}
