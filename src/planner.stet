@@ -222,6 +222,61 @@ spec fn rules_out(site: Site, from: Axes, goal: Axes, refusal: Refusal) -> Bool 
   }
 }
 
+// Whether a track from `goal` would reach the wrap limit in this time, with nothing to end it
+// sooner.
+spec fn runs_out_of_cable(
+  site: Site,
+  goal: Axes,
+  target: Coordinates,
+  starts: Moment,
+  wanted: Duration,
+) -> Bool {
+  opaque
+  room = site.wrap_limit_arcsec - goal.wrap
+  hour_angle = site.hour_angle(target, starts)
+  room <= sky.sidereal_time(starts + wanted) - sky.sidereal_time(starts)
+    and hour_angle + room < (if hour_angle < 0 { 0 } else { half_turn })
+    and every point: Axes {
+      if point.swing == goal.swing and goal.wrap <= point.wrap <= site.wrap_limit_arcsec {
+        site.allows(point)
+      }
+    }
+}
+
+// Whether the cables or the mask stand against meeting the target at `goal`.
+spec fn is_obstructed(
+  site: Site,
+  from: Axes,
+  goal: Axes,
+  target: Coordinates,
+  starts: Moment,
+  wanted: Duration,
+) -> Bool {
+  not has_slack(site, goal)
+    or runs_out_of_cable(site, goal, target, starts, wanted)
+    or is_hidden(site, goal)
+    or not detour.exists(site, from, goal)
+}
+
+// Whether every shorter turn of the polar axis that would meet the target is obstructed.
+spec fn turns_shorter_way(
+  site: Site,
+  from: Axes,
+  target: Coordinates,
+  wanted: Duration,
+  plan: Plan,
+) -> Bool {
+  opaque
+  every goal: Axes {
+    turned = (goal.wrap - from.wrap).abs()
+    if points_at(site, goal, target, plan.starts)
+        and turned <= turn
+        and turned < (plan.course.approach.end().wrap - from.wrap).abs() {
+      is_obstructed(site, from, goal, target, plan.starts, wanted)
+    }
+  }
+}
+
 // Plans to meet the target at `starts`, with the polar axis wound to `wrap`.
 fn plan_winding(site: Site, from: Axes, target: Coordinates, starts: Moment, wrap: Wrap) -> Plan {
   proved require (wrap - site.axes_for(site.hour_angle(target, starts), target.declination).0)
@@ -269,6 +324,7 @@ fn plan_meeting(
     is_sound(site, from, target, result) and result.starts == starts
   }
 
+  claim if succeeds { turns_shorter_way(site, from, target, wanted, result) }
   claim if fails refusal and site.allows_wrap(from.wrap) {
     is_justified(site, from, target, starts, refusal)
   }
@@ -336,6 +392,9 @@ pub fn plan(site: Site, from: Axes, target: Coordinates, now: Moment, wanted: Du
   claim if succeeds { result.course.is_safe(site) }
   claim if succeeds { keeps_sign_rule(site, target, result.course) }
   claim if succeeds { describes_course(site, target, result) }
+
+  // The mount only turns the long way round when the cables or the mask call for it.
+  claim if succeeds { turns_shorter_way(site, from, target, wanted, result) }
 
   // The mount has time to get there.
   claim if succeeds {

@@ -200,3 +200,17 @@ fn model_sees(site: Site, hour_angle: Int, declination: Int, time: Moment, margi
     samples.altitude_and_azimuth(site, F64(hour_angle) + turned, F64(declination))
   (horizon.Direction { altitude, azimuth }).clears(site.horizon, margin)
 }
+
+test "at any site with cables to spare, the counterweight is never taken over the top" (seed: u32) {
+  set_time_limit(120s)
+  var rng = random.new(seed)
+  site = Site { ..samples.random_site(edit rng), wrap_limit_arcsec: 1_000_000_000 }
+  var from = site.park()
+  for _ in 0..24 {
+    declination = F64(rng.between(-90, 90))
+    target = target_at(site, evening, F64(rng.between(-180, 180)), declination)
+    found = plan(site, from, target, evening, 1m * rng.between(1, 600)) catch _ { continue }
+    from = if rng.below(2) == 0 { found.course.approach.end() } else { found.course.end() }
+    expect (from.wrap - site.wrap_at_park_arcsec).abs() <= 90 * 3600
+  }
+}
