@@ -1104,3 +1104,21 @@ test "however late the reports come, a target is only done if the mount has trac
     }
   }
 }
+
+test "after a break, the mount only turns the long way if the time that's left needs it" {
+  // The shorter way, the cables end the track 40 minutes after dusk.
+  (length, is_long_way) = each((1m, false), (15m, true))
+  Mount.move_to(Place.twisted_cables.site())
+  queue("a", -50.0, 50.0, 30m)
+  fly(poll_interval: 10s, until: 2h, () => {
+    _ = tasks.sleep(20m)
+    take_break(length)
+  })
+
+  are_long = Logbook.take_unshown().filter_map(entry => match entry {
+    :event(_, :slew_began(departure)) => some(departure.plan.course.approach.end().wrap < 0)
+    else => none
+  })
+
+  expect are_long == [false, is_long_way] and report() == ["a: done, 30 min"]
+}

@@ -34,7 +34,8 @@ pub table Refusal | message: Str {
 }
 
 // The wraps within the limit that turn the polar axis to `angle`: the first in each direction from
-// `from`, and one more turn back, which can leave room to track where the nearer one doesn't.
+// `from`, and one more turn back, which can leave room to track where the nearer one doesn't. The
+// shortest turn comes first.
 fn windings(site: Site, from: Wrap, angle: Int) -> List<Wrap> {
   claim every wrap in result {
     wrap.abs() <= site.wrap_limit_arcsec and (wrap - angle) % turn == 0
@@ -44,6 +45,10 @@ fn windings(site: Site, from: Wrap, angle: Int) -> List<Wrap> {
     if site.allows_wrap(wrap) and (wrap - angle) % turn == 0 and (wrap - from).abs() <= turn {
       result.has(wrap)
     }
+  }
+
+  claim every i in 0..result.size, j in 0..i {
+    (result[j] - from).abs() <= (result[i] - from).abs()
   }
 
   // If any of them leaves room to track, one of these does.
@@ -61,9 +66,15 @@ fn windings(site: Site, from: Wrap, angle: Int) -> List<Wrap> {
   }
 
   behind = from - (from - angle).floor_mod(turn)
+  (shorter, longer) = if from - behind <= half_turn {
+    (behind, behind + turn)
+  } else {
+    (behind + turn, behind)
+  }
+
   var found = List<Wrap>()
-  if site.allows_wrap(behind) { found.push(behind) }
-  if site.allows_wrap(behind + turn) { found.push(behind + turn) }
+  if site.allows_wrap(shorter) { found.push(shorter) }
+  if site.allows_wrap(longer) { found.push(longer) }
   if site.allows_wrap(behind - turn) { found.push(behind - turn) }
   found
 }
@@ -82,6 +93,7 @@ fn track_end(site: Site, goal: Axes, hour_angle: SignedAngle) -> (Axes, Limit) {
   claim match result.1 {
     :meridian => result.0.wrap == goal.wrap + angle_to_flip(hour_angle)
     :cables => result.0.wrap == site.wrap_limit_arcsec
+      and result.0.wrap < goal.wrap + angle_to_flip(hour_angle)
     :horizon => result.0.wrap < site.wrap_limit_arcsec
       and not site.is_clear(patch_of(Axes { ..result.0, wrap: result.0.wrap + 1 }))
   }
@@ -284,6 +296,17 @@ fn plan_winding(site: Site, from: Axes, target: Coordinates, starts: Moment, wra
     == 0
   proved require site.allows_wrap(wrap)
   claim if succeeds { is_sound(site, from, target, result) }
+  claim if succeeds {
+    result.starts == starts and result.course.approach.end().wrap == wrap
+  }
+
+  claim every wanted: Duration {
+    if succeeds and result.limit == :cables and result.ends < starts + wanted {
+      swing = site.axes_for(site.hour_angle(target, starts), target.declination).1
+      runs_out_of_cable(site, Axes { wrap, swing }, target, starts, wanted)
+    }
+  }
+
   claim if fails refusal {
     swing = site.axes_for(site.hour_angle(target, starts), target.declination).1
     rules_out(site, from, Axes { wrap, swing }, refusal)
@@ -332,20 +355,24 @@ fn plan_meeting(
   (angle, swing) = site.axes_for(site.hour_angle(target, starts), target.declination)
   if not site.is_clear(patch_of(Axes { wrap: angle, swing })) { fail Refusal.below_mask }
 
-  var refusal = Refusal.past_wrap_limit, best: Plan? = none
+  var refusal = Refusal.past_wrap_limit, cut_short: Plan? = none
   wraps = windings(site, from.wrap, angle)
   for done, wrap in wraps {
-    invariant if best is some(chosen) {
+    invariant if cut_short is some(chosen) {
       is_sound(site, from, target, chosen) and chosen.starts == starts
     }
 
-    invariant if best is none {
+    invariant if cut_short is none {
       every tried in wraps[..done] {
         goal = Axes { wrap: tried, swing }
         not has_slack(site, goal)
           or (refusal != :past_wrap_limit
             and (is_hidden(site, goal) or not detour.exists(site, from, goal)))
       }
+    }
+
+    invariant every tried in wraps[..done] {
+      is_obstructed(site, from, Axes { wrap: tried, swing }, target, starts, wanted)
     }
 
     invariant if refusal == :below_mask { is_justified(site, from, target, starts, refusal) }
@@ -356,7 +383,9 @@ fn plan_meeting(
       continue
     }
 
-    if best is not some(other) or found.cost(wanted) < other.cost(wanted) { best = found }
+    // The long way round is better than having to unwind the cables partway through.
+    if found.limit != :cables or found.ends >= starts + wanted { return found }
+    cut_short = found
   }
 
   prove every goal: Axes {
@@ -366,7 +395,7 @@ fn plan_meeting(
   }
 
   prove every goal: Axes {
-    if best is none
+    if cut_short is none
         and points_at(site, goal, target, starts)
         and (goal.wrap - from.wrap).abs() <= turn
         and has_slack(site, goal) {
@@ -377,12 +406,7 @@ fn plan_meeting(
     prove identical(goal, Axes { wrap: goal.wrap, swing })
   }
 
-  best else fail refusal
-}
-
-// The long way round is better than having to unwind the cables partway through.
-fn Plan.cost(self, wanted: Duration) -> (Bool, Int) {
-  (@limit == :cables and @ends < @starts + wanted, @course.approach.length())
+  cut_short else fail refusal
 }
 
 // Plans a slew from `from` to a target that's to be tracked for `wanted`. The target moves
