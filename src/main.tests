@@ -604,3 +604,45 @@ test "going back and forth doesn't wind up long cables" with scenarios {
     expect result.exit_code == 0 and wraps.size == 24 and wraps.all(wrap => wrap.abs() <= 90)
   })
 }
+
+const paused = "the queue is paused until you resume"
+
+test "the answer to a break says if the queue is paused" with scenarios {
+  with_site(() => {
+    result = run_night("{until_eleven} --speed 1", "cancel\n{up} 20m\nbreak 2m\n")
+    expect result.exit_code == 1
+      and result.stdout.lines() == [
+        paused,
+        "queued Up; {paused}",
+        "taking a break for 2m0s; {paused}",
+        "Up: unfinished, 0 min",
+      ]
+
+    input = "break 2m\ncancel\nbreak 8m\nresume\nbreak 90s\n{up} 1m\n"
+    resumed = run_night("{until_eleven} --speed 100", input)
+    expect resumed.exit_code == 0
+      and resumed.stdout.lines() == [
+        "taking a break for 2m0s",
+        paused,
+        "taking a break for 8m0s; {paused}",
+        "resumed",
+        "taking a break for 1m30s",
+        "queued Up",
+        "Up: done, 1 min",
+      ]
+  })
+}
+
+test "the log says if the queue is paused when a break is over" with scenarios {
+  (input, last_line) = each(
+    ("cancel\nbreak 2m\n", "the break is over; {paused}"),
+    ("break 2m\ncancel\n", "the break is over; {paused}"),
+    ("cancel\nresume\nbreak 2m\n", "the break is over"),
+  )
+  with_site(() => {
+    process = start_command(until_ten)
+    process.type_text(input)
+    wait(3m)
+    expect last_lines(process.stdout(), 1) == [last_line]
+  })
+}
