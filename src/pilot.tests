@@ -1122,3 +1122,40 @@ test "after a break, the mount only turns the long way if the time that's left n
 
   expect are_long == [false, is_long_way] and report() == ["a: done, 30 min"]
 }
+
+type Interruption = wait(Seconds) | take_break(Seconds) | cancel | resume | stall
+type Interruptions = List<Interruption> where it.size <= 6
+
+test "whatever came before it, a break says that the queue is paused just if the night won't go on" (
+  steps: Interruptions,
+) {
+  set_time_limit(120s)
+  for _ in 0..8 { queue("a", -60.0, 80.0, 1h) }
+  fly(poll_interval: 5s, until: 2h, () => {
+    for step in steps {
+      match step {
+        :wait(seconds) => _ = tasks.sleep(1s * seconds)
+        :take_break(seconds) => take_break(1s + 1s * seconds)
+        :cancel => Desk.cancel()
+        :resume => Desk.resume()
+        :stall => Mount.knock(0)
+      }
+    }
+
+    // A stall takes a report to notice.
+    _ = tasks.sleep(10s)
+    _ = Logbook.take_unshown()
+    take_break(1m)
+    _ = tasks.sleep(5m)
+    note = if Mount.latest().motion == :tracking {
+      ""
+    } else {
+      "; the queue is paused until you resume"
+    }
+
+    lines = Logbook.take_unshown().map(entry => entry.text())
+    expect lines[0] == "taking a break for 1m0s{note}"
+    expect lines.any(line => line.ends_with(" the break is over{note}"))
+    Desk.quit()
+  })
+}
