@@ -67,3 +67,4 @@
 - No target is looked at during a break, so one that sets in a break that lasts until the end is `unfinished`.
 - If a break is over before the mount has parked, the mount turns back for a target, unless it's parking to end a slew, to get a fresh start, or for a cancel or a fault.
 - `resume` ends both a break and a pause. The log only says `the break is over` when a break's time is up.
+- While the queue is paused, the answer to `break` and the log's `the break is over` end with `; the queue is paused until you resume`.

@@ -4,6 +4,7 @@ import tasks
 import time
 import ./commands { Command, Mistake }
 import ./desk { Desk }
+import ./events { pause_note }
 import ./logbook { Logbook }
 import ./site { Site }
 
@@ -17,8 +18,7 @@ pub fn understand(line: [u8]) -> Command? {
 pub fn obey(site: Site, take command: Command) {
   match take command {
     :add(target) => {
-      note = if Desk.is_held() { "; the queue is paused until you resume" } else { "" }
-      Logbook.answer("queued {target.name}{note}")
+      Logbook.answer("queued {target.name}{pause_note(Desk.is_held())}")
       Desk.add(target)
     }
     :drop(name) => if Desk.drop(name) > 0 {
@@ -46,7 +46,7 @@ pub fn obey(site: Site, take command: Command) {
 // The pilot may be busy parking, so it's the console that says what became of its target.
 fn take_break(length: Duration) {
   recalled = Desk.take_break(length)
-  Logbook.answer("taking a break for {length_text(length)}")
+  Logbook.answer("taking a break for {length_text(length)}{pause_note(Desk.is_held())}")
   job = recalled else return
   Logbook.record(:stopped_for_break(job.target.name))
   if job.outcome() == :done { Logbook.record(:observed(job.target.name)) }

@@ -21,7 +21,7 @@ pub type Event =
   | track_ended(target: Text, Limit)
   | aborting(target: Text, Abort)
   | stopped_for_break(target: Text)
-  | break_over
+  | break_over(is_paused: Bool)
   | parking
   | parked
   | park_interrupted(Fault)
@@ -44,7 +44,7 @@ pub fn Event.text(self) -> Text {
     :aborting(target, :missed) => "{target} aborted: the mount got there too late to track it"
     :aborting(target, :fault(fault)) => "{target} aborted: {fault.message}; the queue is paused"
     :stopped_for_break(target) => "{target} stopped for a break"
-    :break_over => "the break is over"
+    :break_over(is_paused) => "the break is over{pause_note(is_paused)}"
     :parking => "parking"
     :parked => "parked"
     :park_interrupted(fault) => "not parked yet: {fault.message}; still trying"
@@ -52,6 +52,11 @@ pub fn Event.text(self) -> Text {
     :mount_silent => "the mount isn't answering; still trying"
     :mount_answering => "the mount is answering again"
   }
+}
+
+// The end of a line that would otherwise read as if the night will go on.
+pub fn pause_note(is_paused: Bool) -> Str {
+  if is_paused { "; the queue is paused until you resume" } else { "" }
 }
 
 // Whether the observer got less than they asked for, other than by their own cancel.

@@ -911,7 +911,8 @@ test "a break parks a mount that's slewing, tracking or flipping, and costs the 
   expect report() == ["a: done, 10 min", "b: done, 1 min"]
 
   times = entries.filter_map(entry => match entry {
-    :event(time, :break_over | :slew_began(_)) if time > dusk + pause => some(time - dusk - pause)
+    :event(time, :break_over(_) | :slew_began(_)) if time > dusk + pause =>
+      some(time - dusk - pause)
     else => none
   })
 
@@ -991,7 +992,8 @@ test "a cancel in a break holds the mount past its end, and keeps the target" {
     take_break(1m)
     Desk.cancel()
     _ = tasks.sleep(10m)
-    expect is_parked(Mount.site, Mount.latest()) and story().last() == "the break is over"
+    expect is_parked(Mount.site, Mount.latest())
+    expect story().last() == "the break is over; the queue is paused until you resume"
     Desk.resume()
   })
 
