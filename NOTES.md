@@ -1,8 +1,7 @@
 # Notes
 
 ## Open questions
-- **Should `break` lift an earlier cancel?** Here it doesn't, by rule 5. A queue that a cancel or a fault has paused, before a break or during it, stays paused when the break is over, until `resume`. As in any pause, `add` says so, and `finish` and the end of input leave without waiting.
-- **May a slew that a break has stopped turn back before it has parked?** Here it doesn't, by rule 4. So if the break is over sooner than that, the mount goes on once it has parked, which can be more than 15 s later.
+- **Does rule 12 cover parking?** Here the cables count as calling for it: the mount parks with them wound as they were at the start. So after a slew that had to go the long way round, it parks by the long way too.
 
 ## Rules that must always hold
 1. The cables never wind past their limit.
@@ -40,9 +39,10 @@
 - A cancel while tracking parks too, and the canceled target isn't queued again. Nothing interrupts parking, except as below for a mount that had nothing to take, or whose break is over.
 - A mount that stalls, leaves its path or loses its target is treated as a cancel. So is one that's still slewing at its deadline, which is 5 s more than twice the time that it would take to slew the whole course, track included, or else the start of the track if that's later.
 - A mount that arrives after its track is over parks, and the target is tried again. After three tries in a row, counting any trip to park for a better start, the target is dropped and the queue goes on.
-- If the input ends while the queue is paused, the program leaves. Without `--until`, it says how many targets were left.
+- If the input ends while the queue is paused, the program leaves. After `finish` or the end of input, a cancel makes it leave once the mount has parked. Without `--until`, it says how many targets were left.
 - Unless both input and output are a terminal, Esc only acts once Enter is pressed, and then the whole line is a cancel.
-- Alt with a letter counts as Esc, since a terminal sends it that way.
+- Alt with a letter, or Alt-Backspace, counts as Esc, since a terminal sends it that way.
+- A piped line ends only at a line feed, so two that run together are read as one.
 - After a signal, the program has 15 minutes to park the mount and get its last output read. A second SIGINT ends the program at once.
 - Times are shown in UTC.
 - `--quiet` leaves out the warnings about the mount too, since they're in the timed log.
@@ -60,6 +60,8 @@
 - The report is the last output. A line that's read after it gets no answer, and adds nothing.
 
 ### Breaks
+- A break lifts no cancel or fault. A queue that one has paused, before a break or during it, stays paused until `resume`. As in any pause, `finish` and the end of input leave without waiting.
+- A slew that a break stops parks first. So if the break is over sooner than that, the mount goes on once it has parked, which can be more than 15 s later.
 - A break's time is counted from the mount's first report after the command, so it's never short. Its answer rounds the time up to a second, as `list` does.
 - A bad TIME is complained of ahead of a missing `--until`. A TIME of several words is a bad one.
 - The target is back in the queue before the next line is read, with its time counted up to the mount's last report. If its time has just run out, it's `done`.

@@ -646,3 +646,32 @@ test "the log says if the queue is paused when a break is over" with scenarios {
     expect last_lines(process.stdout(), 1) == [last_line]
   })
 }
+
+test "Alt-Backspace cancels, as Esc does" with scenarios {
+  with_site(() => {
+    process = start_slewing_at_terminal()
+    process.type_text("word\u{1b}\u{7f}")
+    wait(300ms)
+    expect screen(process).contains("M31 canceled")
+  })
+}
+
+test "a cancel after finish leaves once the mount has parked" with scenarios {
+  with_site(() => {
+    process = start_slewing()
+    process.type_text("{up} 1m\nfinish\ncancel\n")
+    expect process.wait_for_exit(1m) == 0
+    expect last_lines(process.stdout(), 2) == ["slew 1 ended: parked", "1 target left in the queue"]
+  })
+}
+
+test "a piped line only ends at a line feed" with scenarios {
+  with_site(() => {
+    (between, shown) = each(("", ""), ("\r", " "))
+    name = "A 05:00 +30:00 2m{shown}add B"
+    expect run_night(
+      "{until_eleven} --speed 100",
+      "add A 05:00 +30:00 2m{between}add B 06:00 +30:00 2m\n",
+    ) == CommandResult { stdout: "queued {name}\n{name}: done, 2 min\n" }
+  })
+}
