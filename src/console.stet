@@ -45,6 +45,12 @@ pub fn obey(site: Site, take command: Command) {
 
 // The pilot may be busy parking, so it's the console that says what became of its target.
 fn take_break(length: Duration) {
+  claim before Logbook.record(event) {
+    if event is :observed(_) {
+      last Desk.take_break returned some(job) and job.had >= job.target.duration
+    }
+  }
+
   recalled = Desk.take_break(length)
   Logbook.answer("taking a break for {length_text(length)}{pause_note(Desk.is_held())}")
   job = recalled else return
