@@ -1,8 +1,5 @@
 # Notes
 
-## Open questions
-- **Does rule 12 cover parking?** Here the cables count as calling for it: the mount parks with them wound as they were at the start. So after a slew that had to go the long way round, it parks by the long way too.
-
 ## Rules that must always hold
 1. The cables never wind past their limit.
 2. The telescope never points below the horizon mask, whether it's slewing, tracking or parking.
@@ -15,7 +12,7 @@
 9. During a break, the mount goes nowhere but to park.
 10. A break takes nothing from the time that a target is owed, and doesn't count as time that it has had.
 11. A target is never credited with more time than the mount has tracked it, however late the program learns what happened.
-12. The mount turns the long way round only when the cables or the mask call for it.
+12. The mount turns the long way round only when the cables or the mask call for it. Parking winds the cables back to where they began, however far that is, since the next night starts from the same site file.
 
 ## Other rules
 - The sign rule: a negative hour angle puts the telescope on the west side of the pier, and zero or more puts it on the east, in both hemispheres. So a target that never sets also needs a flip where it passes under the pole.
@@ -29,7 +26,7 @@
 - To park, the mount takes one of those few routes. If none is clear, it goes back the way it came if that takes at most 90 s, and otherwise by a detour. It only goes back a longer way if there's no detour.
 - A way that's narrower than that grid can be missed, since a finer search would take seconds. So a target may be refused though it could be reached, as when it's in or beyond a gap of the mask that's only a few degrees wide.
 - A slew aims at where its target will be when the mount arrives, but no more than about 5 minutes ahead. After a longer one, the mount catches up.
-- The mount turns the shorter way even where the longer is quicker, unless the cables forbid it, they would end the track before the target's time is up, or no clear path is found that way. Parking winds the cables back to where they began, however far that is. If a track does reach the wrap limit, a fresh slew unwinds the cables, or else the target is refused.
+- The mount turns the shorter way even where the longer is quicker, unless the cables forbid it, they would end the track before the target's time is up, or no clear path is found that way. If a track does reach the wrap limit, a fresh slew unwinds the cables, or else the target is refused.
 - A flip falls due at the meridian, with no tracking past it. A target that would cross within 10 s of the mount's arrival is met just after it has. One that would reach the mask or the wrap limit that soon is refused.
 - If the cables or the want of a path keep the mount from a target that crosses the meridian within 5 minutes, it's met from the other side, just after it has crossed.
 - Only tracking counts toward a target's time. A flip, a slew to unwind, and any wait around them count for nothing.
