@@ -675,3 +675,115 @@ test "a piped line only ends at a line feed" with scenarios {
     ) == CommandResult { stdout: "queued {name}\n{name}: done, 2 min\n" }
   })
 }
+
+test "Esc anywhere in a line cancels, and list gives each time as it was typed" with scenarios {
+  with_site(() => {
+    input =
+      "never mind\u{1b}\nadd Crab  Nebula 05:34:32 +22:00:52 1h30m\nadd B 04:00 +40:00 1.5s\nlist\n"
+    result = run_night("--speed 1", input)
+    expect result.exit_code == 0
+      and result.stdout.lines() == [
+        paused,
+        "queued Crab Nebula; {paused}",
+        "queued B; {paused}",
+        "1. Crab Nebula for 1h30m0s",
+        "2. B for 1.5s",
+        "2 targets left in the queue",
+      ]
+  })
+}
+
+test "each mistake is named, with the number of its line" with scenarios {
+  with_site(() => {
+    lines = [
+      "# tonight",
+      "",
+      "slew M31",
+      "add 05:00 +30:00 1m",
+      "add A 24:00 +30:00 1m",
+      "add A 05:00 +90:01 1m",
+      "add A 05:00 +30:00 0s",
+      "list\u{1b}[A",
+      "list\n",
+    ]
+
+    result = run_night("--speed 1", lines.join("\n"))
+    expect result.exit_code == 1
+      and result.stdout.lines() == [
+        "line 3: that isn't a command; try help",
+        "line 4: expected add NAME RA DEC TIME",
+        "line 5: RA has to be HH:MM or HH:MM:SS, below 24:00",
+        "line 6: DEC has to be DD:MM or DD:MM:SS, from -90:00 to +90:00",
+        "line 7: TIME has to be a length of time, such as 90s, 30m or 1h30m",
+        "line 8: a command has to be printable UTF-8",
+        "the queue is empty",
+      ]
+  })
+}
+
+test "no command is read at a site whose mask hides the pole" with scenarios {
+  with_site(() => {
+    result = run_night("--speed 1", "{up} 1m\n", mask: "60,10,10,10")
+    expect result.exit_code == 2 and result.stdout == "" and result.stderr.contains("pole")
+  })
+}
+
+test "drop removes every queued target of that name, and each is in the report" with scenarios {
+  with_site(() => {
+    targets = "add A 05:00 +30:00 1m\nadd B 04:00 +40:00 1m\nadd A 06:00 +30:00 1m\n"
+    result =
+      run_night("--until 2027-01-07T21:00:00Z --speed 60", "break 1m\n{targets}drop A\ndrop A\n")
+    expect result.exit_code == 1
+      and result.stdout.lines() == [
+        "taking a break for 1m0s",
+        "queued A",
+        "queued B",
+        "queued A",
+        "dropped A",
+        "A isn't in the queue",
+        "A: dropped, 0 min",
+        "B: done, 1 min",
+        "A: dropped, 0 min",
+      ]
+  })
+}
+
+test "without --until, a target that sets is a failure, though the next is done" with scenarios {
+  with_site(() => {
+    expect run_night("--speed 150", "add Setting 22:18:10 +00:00 10m\n{up} 1m\n")
+      == CommandResult { exit_code: 1, stdout: "queued Setting\nqueued Up\n" }
+  })
+}
+
+test "a target is flipped in the southern hemisphere, and under the pole" with scenarios {
+  with_site(() => {
+    place = `"latitude": -33.9, "longitude": 151.2`
+    write_file("site.json", "\{{place}, \"wrap_limit_arcsec\": 720000, \"horizon\": [10]}")
+    night = "--start 2027-01-07T12:00:00Z --until 2027-01-07T12:07:45Z"
+    expect run_command(
+      "site.json {night} --speed 100 --quiet",
+      input: "add South 05:16 -60:00 20m\n",
+    ) == CommandResult { exit_code: 1, stdout: "queued South\nSouth: unfinished, 6 min\n" }
+
+    name = "Under the pole"
+    expect run_night("--until 2027-01-07T20:07:45Z --speed 100", "add {name} 15:13 +70:00 20m\n")
+      == CommandResult { exit_code: 1, stdout: "queued {name}\n{name}: unfinished, 6 min\n" }
+  })
+}
+
+test "a target with no path to it doesn't hold up the next, and is unfinished" with scenarios {
+  with_site(() => {
+    mask = List.filled_by(36, sector => if 30 <= sector <= 32 { "80" } else { "10" }).join(", ")
+    limits = "\"wrap_limit_arcsec\": 216000, \"horizon\": [{mask}]"
+    write_file("site.json", "\{\"latitude\": 50, \"longitude\": 0, {limits}}")
+    input = "add Behind the tree 21:43 +20:00 1m\nadd Clear 09:00 +70:00 1m\n"
+    result = run_command("{evening} --until 2027-01-07T20:05:00Z --speed 60 --quiet", input: input)
+    expect result.exit_code == 1
+      and result.stdout.lines() == [
+        "queued Behind the tree",
+        "queued Clear",
+        "Behind the tree: unfinished, 0 min",
+        "Clear: done, 1 min",
+      ]
+  })
+}
