@@ -54,7 +54,7 @@ fn take_break(length: Duration) {
   recalled = Desk.take_break(length)
   Logbook.answer("taking a break for {length_text(length)}{pause_note(Desk.is_held())}")
   job = recalled else return
-  Logbook.record(:stopped_for_break(job.target.name))
+  Logbook.record(:aborting(job.target.name, :interrupted(:take_break)))
   if job.outcome() == :done { Logbook.record(:observed(job.target.name)) }
 }
 

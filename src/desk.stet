@@ -8,6 +8,9 @@ type Closing = not_yet | when_idle | at_once
 // until the pilot has left it, so that a quick `resume` can't hide the break from the pilot.
 type Holder = nobody | target(number: Size) | recalled
 
+// What the observer has done that sends the mount to park.
+pub type Interruption = cancel | quit | take_break
+
 // Only the mount knows the time, so a break doesn't get its end until the mount's next report.
 type Break = asked(length: Duration) | until(end: Moment)
 
@@ -72,9 +75,8 @@ pub shared port Desk = Orders {
   hand_back,
   keep_waiting,
   give_up,
-  is_canceled,
   is_recalled,
-  must_park,
+  interruption,
   note_parked,
   is_over,
   has_work,
@@ -221,16 +223,23 @@ fn Orders.is_held(self) -> Bool { @is_paused }
 
 fn Orders.night_end(self) -> Moment? { @until }
 
-fn Orders.is_canceled(self) -> Bool { @is_cancel_pending }
-
 fn Orders.is_on_break(self) -> Bool { @current_break is not none }
 
 fn Orders.is_recalled(self) -> Bool { @holder == :recalled }
 
+// If there are several, this is the one that stopped the mount's target. A break recalls none after
+// a cancel or a quit, and no cancel is pending after a quit, so that's the one that came first.
+fn Orders.interruption(self) -> Interruption? {
+  if @holder == :recalled { return :take_break }
+  if @is_cancel_pending { return :cancel }
+  if @closing == :at_once { return :quit }
+  if @is_on_break() { :take_break } else { none }
+}
+
 fn Orders.must_park(self) -> Bool {
   claim if @current_break is not none { result }
 
-  @is_cancel_pending or @closing == :at_once or @is_on_break() or @holder == :recalled
+  @interruption() is not none
 }
 
 // The first queued target whose number is `from` or more, unless the queue is held.

@@ -1,10 +1,11 @@
 // What the pilot reports, and the words for it.
 import time
+import ./desk { Interruption }
 import ./planner { Limit, Plan, Refusal }
 import ./watch { Fault }
 
-// Why a slew or a track was given up. A quit and a break count as `canceled` too.
-pub type Abort = canceled | night_ended | missed | fault(Fault)
+// Why a slew or a track was given up.
+pub type Abort = interrupted(Interruption) | night_ended | missed | fault(Fault)
 
 pub type Ending = tracking | parked(Abort)
 
@@ -20,7 +21,6 @@ pub type Event =
   | observed(target: Text)
   | track_ended(target: Text, Limit)
   | aborting(target: Text, Abort)
-  | stopped_for_break(target: Text)
   | break_over(is_paused: Bool)
   | parking
   | parked
@@ -39,11 +39,11 @@ pub fn Event.text(self) -> Text {
     :gave_up(target) => "{target} dropped: the mount keeps getting there too late"
     :observed(target) => "{target} is done"
     :track_ended(target, limit) => "{target} has reached {limit_name(limit)}"
-    :aborting(target, :canceled) => "{target} canceled"
+    :aborting(target, :interrupted(:cancel | :quit)) => "{target} canceled"
+    :aborting(target, :interrupted(:take_break)) => "{target} stopped for a break"
     :aborting(target, :night_ended) => "{target} stopped: the night has ended"
     :aborting(target, :missed) => "{target} aborted: the mount got there too late to track it"
     :aborting(target, :fault(fault)) => "{target} aborted: {fault.message}; the queue is paused"
-    :stopped_for_break(target) => "{target} stopped for a break"
     :break_over(is_paused) => "the break is over{pause_note(is_paused)}"
     :parking => "parking"
     :parked => "parked"

@@ -169,7 +169,8 @@ fn Pilot.note_parked(self) {
 
 // Whether the pilot has looked for a cancel since it last polled the mount, and found none.
 spec fn has_looked_for_cancel() -> Bool {
-  Desk.must_park returned false and after Link.poll(_) returned _ { Desk.must_park returned false }
+  Desk.interruption returned none
+    and after Link.poll(_) returned _ { Desk.interruption returned none }
 }
 
 spec fn leads_to_park(site: Site, course: Course) -> Bool {
@@ -206,8 +207,8 @@ fn Pilot.visit(edit self, job: Job) {
   match parting {
     :reached_mask => @put_off(job, :below_mask, end)
     :refused(refusal) => @put_off(job, refusal, end)
-    :aborted(:canceled) => if Desk.is_canceled() { Desk.give_up(job.number, :canceled) }
-    :time_up | :aborted(:night_ended) => {}
+    :aborted(:interrupted(:cancel)) => Desk.give_up(job.number, :canceled)
+    :time_up | :aborted(:interrupted(:quit | :take_break) | :night_ended) => {}
     :aborted(:missed | :fault(_)) | :out_of_tries => Desk.give_up(job.number, :failed)
   }
 }
@@ -225,10 +226,10 @@ fn Pilot.observe(edit self, number: Size, target: Target) -> Parting {
   // The pilot looks for a cancel before it sets off for a target, and before each wait on the way
   // there or on the track. If it finds one, the only way to go is to park.
   claim before Link.slew(_, _, course) {
-    last Desk.must_park returned false or leads_to_park(old @site, course)
+    last Desk.interruption returned none or leads_to_park(old @site, course)
   }
 
-  claim before Pilot.poll_or_cancel(_) { last Desk.must_park returned false }
+  claim before Pilot.poll_or_cancel(_) { last Desk.interruption returned none }
 
   // It's for the desk to say whether the target is done.
   claim before Logbook.record(event) { event is not :observed(_) }
@@ -262,7 +263,7 @@ fn Pilot.acquire(edit self, target: Target, wanted: Duration) -> Plan {
   for _ in 0..max_tries {
     way_back = @halt()
     Telemetry { time: now, position, .. } = @link.latest
-    if Desk.must_park() { fail @abort(target.name, :canceled) }
+    if Desk.interruption() is some(cause) { fail @abort(target.name, :interrupted(cause)) }
     if wanted <= 0s { fail Parting.time_up }
     if @has_night_ended() { fail @abort(target.name, :night_ended) }
 
@@ -283,7 +284,7 @@ fn Pilot.acquire(edit self, target: Target, wanted: Duration) -> Plan {
     }
   }
 
-  if Desk.is_recalled() { fail Parting.aborted(:canceled) }
+  if Desk.is_recalled() { fail Parting.aborted(:interrupted(:take_break)) }
   Logbook.record(:gave_up(target.name))
   fail Parting.out_of_tries
 }
@@ -345,7 +346,7 @@ fn Pilot.slew(edit self, departure: Departure, way_back: Path) -> Ending {
 
   claim Slew.begin.calls.size == 1
   claim if result is :tracking { Slew.end_tracking called } else { Slew.end_parked called }
-  claim if last Desk.must_park returned true { result == :parked(:canceled) }
+  claim if last Desk.interruption returned some(cause) { result == :parked(:interrupted(cause)) }
   claim if result is :parked(_) { is_parked(@site, @link.latest) }
   claim before Slew.end_tracking(_, report) {
     departure.plan.course.is_tracking_at(report.time)
@@ -381,7 +382,8 @@ fn Pilot.approach(edit self, take watch: Watch) -> Abort? {
   claim before Link.poll(line) { line.latest.time <= (old watch).deadline }
   claim before Link.poll(_) { has_looked_for_cancel() }
 
-  while not Desk.must_park() {
+  loop {
+    if Desk.interruption() is some(cause) { return :interrupted(cause) }
     if @has_night_ended() { return :night_ended }
     match watch.assess(@link.latest) {
       :under_way => @poll_or_cancel()
@@ -390,19 +392,18 @@ fn Pilot.approach(edit self, take watch: Watch) -> Abort? {
       :faulty(fault) => return :fault(fault)
     }
   }
-
-  :canceled
 }
 
 // Follows the target until its time is up, or the track or the night ends. Returns the reason if it
 // has to give up.
 fn Pilot.track(edit self, number: Size, course: Course) -> Abort? {
-  claim if last Desk.must_park returned true { result == :canceled }
+  claim if last Desk.interruption returned some(cause) { result == :interrupted(cause) }
   claim before Pilot.poll_and_credit(_, counted) { identical(counted, course) }
   claim before Link.poll(_) { has_looked_for_cancel() }
 
   var watch = Watch.new(course, @link.latest)
-  while not Desk.must_park() {
+  loop {
+    if Desk.interruption() is some(cause) { return :interrupted(cause) }
     match watch.assess(@link.latest) {
       :faulty(fault) => return :fault(fault)
       :at_end => return none
@@ -413,8 +414,6 @@ fn Pilot.track(edit self, number: Size, course: Course) -> Abort? {
 
     @poll_and_credit(course)
   }
-
-  :canceled
 }
 
 // Credits the target with the tracking that the next report shows. That's done at each report, so
@@ -434,7 +433,7 @@ fn Pilot.abort(self, target: Str, reason: Abort) -> Parting {
   claim if reason is :fault(_) { Desk.cancel called }
 
   // The log already says so if it's a break that has stopped the target.
-  if reason != :canceled or not Desk.is_recalled() { Logbook.record(:aborting(target, reason)) }
+  if reason != :interrupted(:take_break) { Logbook.record(:aborting(target, reason)) }
   if reason is :fault(_) { Desk.cancel() }
 
   // A break that's asked for on the way to park mustn't bring the target back.
@@ -443,7 +442,9 @@ fn Pilot.abort(self, target: Str, reason: Abort) -> Parting {
 }
 
 fn Pilot.poll_or_cancel(edit self) {
-  if not desk.changed.wait_until(@poll_interval, () => Desk.must_park()) { @link.poll() }
+  if not desk.changed.wait_until(@poll_interval, () => Desk.interruption() is not none) {
+    @link.poll()
+  }
 }
 
 // Doesn't return until the mount reports that it's parked, unless it may turn back and there's a

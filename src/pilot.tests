@@ -740,7 +740,7 @@ fn time_by_log(entries: [logbook.Entry], name: Str) -> (Duration, Int) {
     match event {
       :slew_began(departure) => track_ends = departure.plan.ends
       :slew_ended(_, target, :tracking) if target == name => since = time
-      :observed(_) | :track_ended(..) | :aborting(..) | :stopped_for_break(_) => {
+      :observed(_) | :track_ended(..) | :aborting(..) => {
         start = since.take() else continue
         seen = if event is :aborting(_, :fault(_)) { last_seen_tracking(time) } else { time }
         total += min(seen, track_ends) - start

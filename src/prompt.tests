@@ -40,7 +40,7 @@ fn expect_prompt_stop(keys: Str, pressed: Duration, log_interval: Duration, dela
             while tasks.sleep(log_interval) is :woke { Logbook.record(:parking) }
           })
 
-          expect Desk.must_park()
+          expect Desk.interruption() is some(:cancel | :quit)
           Logbook.close()
         },
       )
