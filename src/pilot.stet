@@ -20,6 +20,8 @@ const max_tries = 3
 // How often waiting targets are looked at, by the mount's clock.
 const look_interval = 10s
 
+type Way = from_here(Plan) | park_first
+
 // Why the mount has left a target.
 type Parting = time_up | reached_mask | refused(Refusal) | aborted(Abort) | out_of_tries
 
@@ -121,27 +123,48 @@ fn Pilot.choose(edit self) -> Size? {
   @next_look = none
   var from: Size = 0
   while not @has_night_ended() and Desk.peek(from) is some(job) {
-    refusal = @refusal(job) else return job.number
-    @put_off(job, refusal, end)
-    from = job.number + 1
+    _ = @way_to(job.target, job.time_left()) catch refusal {
+      @put_off(job, refusal, end)
+      from = job.number + 1
 
-    // Searches for paths add up, and mustn't keep a cancel or the night's end waiting.
-    _ = tasks.yield_now()
-    @link.poll()
+      // Searches for paths add up, and mustn't keep a cancel or the night's end waiting.
+      _ = tasks.yield_now()
+      @link.poll()
+      continue
+    }
+
+    return job.number
   }
 
   if from > 0 { @next_look = @link.latest.time + look_interval }
   none
 }
 
-// Why `acquire` would refuse this target now, if it would.
-fn Pilot.refusal(self, job: Job) -> Refusal? {
+// How to reach a target from where the mount was last seen. Fails with a Refusal if there's no way.
+fn Pilot.way_to(self, target: Target, wanted: Duration) -> Way {
   Telemetry { time: now, position, .. } = @link.latest
-  _ = planner.plan(@site, position, job.target.coordinates, now, job.time_left()) catch refusal {
-    return if @would_parking_help(job.target, refusal) { none } else { refusal }
+  plan = planner.plan(@site, position, target.coordinates, now, wanted) catch refusal {
+    if @would_parking_help(target, refusal) { return :park_first }
+    fail refusal
   }
 
-  none
+  :from_here(plan)
+}
+
+// Tracking can lead into a gap in the mask that only the trail leads out of.
+fn Pilot.would_parking_help(self, target: Target, refusal: Refusal) -> Bool {
+  if refusal != :no_clear_path or is_parked(@site, @link.latest) { return false }
+  _ = planner.plan(
+    @site,
+    @site.park(),
+    target.coordinates,
+    @link.latest.time,
+    target.duration,
+  ) catch _ {
+    return false
+  }
+
+  true
 }
 
 // Leaves a refused target to wait in its place, unless the mask hides it until the night's end.
@@ -262,13 +285,12 @@ fn Pilot.acquire(edit self, target: Target, wanted: Duration) -> Plan {
 
   for _ in 0..max_tries {
     way_back = @halt()
-    Telemetry { time: now, position, .. } = @link.latest
     if Desk.interruption() is some(cause) { fail @abort(target.name, :interrupted(cause)) }
     if wanted <= 0s { fail Parting.time_up }
     if @has_night_ended() { fail @abort(target.name, :night_ended) }
 
-    plan = planner.plan(@site, position, target.coordinates, now, wanted) catch refusal {
-      if not @would_parking_help(target, refusal) { fail Parting.refused(refusal) }
+    way = @way_to(target, wanted) catch refusal { fail Parting.refused(refusal) }
+    :from_here(plan) = way else {
       @park()
       Logbook.record(:parked)
       continue
@@ -287,22 +309,6 @@ fn Pilot.acquire(edit self, target: Target, wanted: Duration) -> Plan {
   if Desk.is_recalled() { fail Parting.aborted(:interrupted(:take_break)) }
   Logbook.record(:gave_up(target.name))
   fail Parting.out_of_tries
-}
-
-// Tracking can lead into a gap in the mask that only the trail leads out of.
-fn Pilot.would_parking_help(self, target: Target, refusal: Refusal) -> Bool {
-  if refusal != :no_clear_path or is_parked(@site, @link.latest) { return false }
-  _ = planner.plan(
-    @site,
-    @site.park(),
-    target.coordinates,
-    @link.latest.time,
-    target.duration,
-  ) catch _ {
-    return false
-  }
-
-  true
 }
 
 spec fn may_set_off(site: Site, course: Course, way_back: Path) -> Bool {
