@@ -75,7 +75,6 @@ pub shared port Desk = Orders {
   hand_back,
   keep_waiting,
   give_up,
-  is_recalled,
   interruption,
   note_parked,
   is_over,
@@ -230,7 +229,7 @@ fn Orders.is_recalled(self) -> Bool { @holder == :recalled }
 // If there are several, this is the one that stopped the mount's target. A break recalls none after
 // a cancel or a quit, and no cancel is pending after a quit, so that's the one that came first.
 fn Orders.interruption(self) -> Interruption? {
-  if @holder == :recalled { return :take_break }
+  if @is_recalled() { return :take_break }
   if @is_cancel_pending { return :cancel }
   if @closing == :at_once { return :quit }
   if @is_on_break() { :take_break } else { none }
@@ -281,11 +280,12 @@ fn Orders.credit(edit self, time: Duration) {
 
 fn Orders.time_left(self, number: Size) -> Duration { @jobs[number].time_left() }
 
-// The pilot has left its target.
-fn Orders.end_visit(edit self) {
+// The pilot has left its target. Returns true if a break had already taken that back.
+fn Orders.end_visit(edit self) -> Bool {
   claim identical(self, Orders { ..old self, holder: :nobody })
+  claim result == (old self).is_recalled()
 
-  @holder = :nobody
+  replace(edit @holder, :nobody) == :recalled
 }
 
 // Returns true if the target is done. Otherwise it's back in its old place in the queue.

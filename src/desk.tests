@@ -63,7 +63,7 @@ test "a break returns the target to its place at once, and holds the queue until
   orders.credit(10s)
   expect time_left_in_queue(orders) == [(0, 1m), (1, 40s), (2, 1m)]
 
-  orders.end_visit()
+  expect orders.end_visit()
   orders.note_parked()
   expect not orders.note_time(dusk) and not orders.note_time(dusk + 299s)
   expect orders.next_target() is none and not orders.has_newcomer()
@@ -89,7 +89,7 @@ test "after a break and a quick resume, the pilot still has to leave its target"
   orders.credit(10s)
   expect orders.must_park() and time_left_in_queue(orders) == [(0, 1m)]
 
-  orders.end_visit()
+  expect orders.end_visit()
   expect orders.next_target()?.target.name == "a"
 }
 

@@ -4,10 +4,10 @@ import ./desk { Interruption }
 import ./planner { Limit, Plan, Refusal }
 import ./watch { Fault }
 
-// Why a slew or a track was given up.
-pub type Abort = interrupted(Interruption) | night_ended | missed | fault(Fault)
+// Why the mount was taken from a target that it could have gone on with.
+pub type Abort = interrupted(Interruption) | night_ended | fault(Fault)
 
-pub type Ending = tracking | parked(Abort)
+pub type Ending = tracking | parked
 
 // `wanted_until` is when the observer's time on the target will be up.
 pub data Departure { number: Int, target: Text, plan: Plan, wanted_until: Moment }
@@ -17,6 +17,7 @@ pub type Event =
   | slew_ended(number: Int, target: Text, Ending)
   | refused(target: Text, Refusal)
   | waiting(target: Text, Refusal)
+  | missed(target: Text)
   | gave_up(target: Text)
   | observed(target: Text)
   | track_ended(target: Text, Limit)
@@ -33,16 +34,16 @@ pub fn Event.text(self) -> Text {
   match self {
     :slew_began(departure) => departure.text()
     :slew_ended(number, target, :tracking) => "slew {number} ended: tracking {target}"
-    :slew_ended(number, _, :parked(_)) => "slew {number} ended: parked"
+    :slew_ended(number, _, :parked) => "slew {number} ended: parked"
     :refused(target, refusal) => "{target} refused: {refusal.message}"
     :waiting(target, refusal) => "{target} is waiting: {refusal.message}"
+    :missed(target) => "{target} aborted: the mount got there too late to track it"
     :gave_up(target) => "{target} dropped: the mount keeps getting there too late"
     :observed(target) => "{target} is done"
     :track_ended(target, limit) => "{target} has reached {limit_name(limit)}"
     :aborting(target, :interrupted(:cancel | :quit)) => "{target} canceled"
     :aborting(target, :interrupted(:take_break)) => "{target} stopped for a break"
     :aborting(target, :night_ended) => "{target} stopped: the night has ended"
-    :aborting(target, :missed) => "{target} aborted: the mount got there too late to track it"
     :aborting(target, :fault(fault)) => "{target} aborted: {fault.message}; the queue is paused"
     :break_over(is_paused) => "the break is over{pause_note(is_paused)}"
     :parking => "parking"

@@ -66,7 +66,7 @@ fn Pages.record(edit self, take event: Event) {
     :slew_began(departure) => @status.activity = "slewing to {departure.target}"
     :slew_ended(_, target, :tracking) => @status.activity = "tracking {target}"
     :parking => @status.activity = "parking"
-    :parked | :slew_ended(_, _, :parked(_)) => @status.activity = "parked"
+    :parked | :slew_ended(_, _, :parked) => @status.activity = "parked"
     else => {}
   }
 

@@ -3,8 +3,8 @@ import tasks
 import ./axes { Axes, Path }
 import ./course { Course }
 import ./desk { Desk }
-import ./events { Abort, Departure, Ending, Event }
-import ./job { Job, Target }
+import ./events { Abort, Departure, Event }
+import ./job { Job, NotDone, Target }
 import ./link { Link }
 import ./logbook { Logbook }
 import ./planner { Plan, Refusal }
@@ -22,8 +22,11 @@ const look_interval = 10s
 
 type Way = from_here(Plan) | park_first
 
-// Why the mount has left a target.
-type Parting = time_up | reached_mask | refused(Refusal) | aborted(Abort) | out_of_tries
+// Why the mount leaves a target. `Pilot.leave` says what comes of each.
+type Parting = time_up | reached_mask | refused(Refusal) | out_of_tries | aborted(Abort)
+
+// What came of setting off for a target.
+type Arrival = on_target | too_late | aborted(Abort)
 
 // `trail` leads from park through wherever the mount may be, so there's always a way back.
 type Pilot {
@@ -200,96 +203,133 @@ spec fn leads_to_park(site: Site, course: Course) -> Bool {
   course.track is none and course.end() == site.park()
 }
 
-// Observes a target that has been taken from the queue, and says what came of it.
+// Slews to a target that has been taken from the queue, and tracks it until its time is up. Each
+// flip on the way is a fresh slew.
 fn Pilot.visit(edit self, job: Job) {
-  // A target that a break has taken back isn't failed, canceled or put off.
-  claim before Desk.give_up(_, _) { last Desk.is_recalled returned false }
-  claim before Desk.keep_waiting(_, _) { last Desk.is_recalled returned false }
-  claim before Desk.hand_back(_) { last Desk.is_recalled returned false }
+  // Every visit ends in the same place.
+  claim Pilot.leave.calls.size == 1
 
-  // The log only calls a target done if the desk has counted all its time.
-  claim before Logbook.record(event) {
-    if event is :observed(_) { last Desk.hand_back(job.number) returned true }
-  }
+  // No slew begins once the target's time is up.
+  claim before Pilot.acquire(_, _, left) { left > 0s }
 
-  parting = @observe(job.number, job.target)
-  is_recalled = Desk.is_recalled()
-  Desk.end_visit()
-
-  // A break has put the target back in the queue, and it may have been dropped since.
-  if is_recalled { return }
-  if parting is :time_up and Desk.hand_back(job.number) {
-    Logbook.record(:observed(job.target.name))
-  }
-
-  end = @night_end else {
-    if parting is :refused(refusal) { Logbook.record(:refused(job.target.name, refusal)) }
-    return
-  }
-
-  match parting {
-    :reached_mask => @put_off(job, :below_mask, end)
-    :refused(refusal) => @put_off(job, refusal, end)
-    :aborted(:interrupted(:cancel)) => Desk.give_up(job.number, :canceled)
-    :time_up | :aborted(:interrupted(:quit | :take_break) | :night_ended) => {}
-    :aborted(:missed | :fault(_)) | :out_of_tries => Desk.give_up(job.number, :failed)
-  }
-}
-
-// Slews to the target and tracks it until its time is up. Each flip on the way is a fresh slew.
-fn Pilot.observe(edit self, number: Size, target: Target) -> Parting {
   claim before Link.slew(_, _, course) {
-    course.track is none or planner.keeps_sign_rule(old @site, target.coordinates, course)
+    course.track is none or planner.keeps_sign_rule(old @site, job.target.coordinates, course)
   }
 
   claim before Slew.end_tracking(_, report) {
-    planner.points_at(old @site, report.position, target.coordinates, report.time)
+    planner.points_at(old @site, report.position, job.target.coordinates, report.time)
   }
 
-  // The pilot looks for a cancel before it sets off for a target, and before each wait on the way
-  // there or on the track. If it finds one, the only way to go is to park.
+  // The pilot looks for an interruption before it sets off for a target, and before each wait on
+  // the way there or on the track. If it finds one, the only way to go is to park.
   claim before Link.slew(_, _, course) {
     last Desk.interruption returned none or leads_to_park(old @site, course)
   }
 
   claim before Pilot.poll_or_cancel(_) { last Desk.interruption returned none }
 
-  // It's for the desk to say whether the target is done.
-  claim before Logbook.record(event) { event is not :observed(_) }
-
   // Time is counted on the course that the mount was last sent on.
   claim before Pilot.poll_and_credit(_, course) {
     last Link.slew(_, _, sent) returned _ and identical(sent, course)
   }
 
-  loop {
-    plan = @acquire(target, Desk.time_left(number)) catch parting { return parting }
-    if @track(number, plan.course) is some(reason) { return @abort(target.name, reason) }
-    if Desk.time_left(number) <= 0s or @has_night_ended() { continue }
+  // A target that a break has taken back isn't failed, canceled or put off.
+  claim before Desk.give_up(_, _) { last Desk.end_visit returned false }
+  claim before Desk.keep_waiting(_, _) { last Desk.end_visit returned false }
+  claim before Desk.hand_back(_) { last Desk.end_visit returned false }
 
-    Logbook.record(:track_ended(target.name, plan.limit))
-    if plan.limit == :horizon { return :reached_mask }
+  // The log only calls a target done if the desk has counted all its time.
+  claim before Logbook.record(event) {
+    if event is :observed(_) { last Desk.hand_back(job.number) returned true }
+  }
+
+  var wanted = job.time_left()
+  while wanted > 0s {
+    plan = @acquire(job, wanted) else return
+    if @track(job.number, plan.course) is some(reason) { return @leave(job, :aborted(reason)) }
+
+    wanted = Desk.time_left(job.number)
+    if wanted <= 0s { break }
+    if @has_night_ended() { return @stop_and_leave(job, :aborted(:night_ended)) }
+    if plan.limit == :horizon { return @leave(job, :reached_mask) }
+    Logbook.record(:track_ended(job.target.name, plan.limit))
+  }
+
+  @stop_and_leave(job, :time_up)
+}
+
+// Takes the mount off a track that it would go on following. That means waiting for its answer, and
+// if the observer interrupts meanwhile, that's what has ended the visit.
+fn Pilot.stop_and_leave(edit self, job: Job, parting: Parting) {
+  _ = @halt()
+  match Desk.interruption() {
+    some(cause) => @leave(job, :aborted(:interrupted(cause)))
+    none => @leave(job, parting)
   }
 }
 
-// Gets the mount onto a target that has `wanted` left, and returns the plan that it's tracking by.
-// Fails with a Parting if there's no more to be done for this target now.
-fn Pilot.acquire(edit self, target: Target, wanted: Duration) -> Plan {
-  claim Pilot.slew.calls.size <= 3 and Pilot.park.calls.size <= 3
-  claim if succeeds {
-    last Link.slew(_, _, sent) returned _ and identical(sent, result.course)
-  }
+// Logs how a visit has ended, and tells the desk what has become of its target. That's settled
+// before the mount parks, so a break that's asked for on the way can't bring the target back.
+fn Pilot.leave(self, job: Job, parting: Parting) {
+  claim if parting is :aborted(:fault(_)) { Desk.cancel called }
 
-  // No slew begins once the target's time is up.
-  claim if wanted <= 0s { Pilot.slew never called }
+  // A fault is treated as a cancel, so a mount that misbehaves isn't sent anywhere else unasked.
+  if parting is :aborted(:fault(_)) { Desk.cancel() }
+
+  // A break, even one that came after the last try, has put the target back in the queue, where it
+  // may have been dropped since. The console has logged that.
+  is_recalled = Desk.end_visit()
+  if is_recalled { return }
+
+  name = job.target.name
+  match parting {
+    :time_up => if Desk.hand_back(job.number) { Logbook.record(:observed(name)) }
+    :reached_mask => {
+      Logbook.record(:track_ended(name, :horizon))
+      if @night_end is some(end) { @put_off(job, :below_mask, end) }
+    }
+    :refused(refusal) => match @night_end {
+      some(end) => @put_off(job, refusal, end)
+      none => Logbook.record(:refused(name, refusal))
+    }
+    :out_of_tries => {
+      Logbook.record(:gave_up(name))
+      Desk.give_up(job.number, :failed)
+    }
+    :aborted(reason) => {
+      Logbook.record(:aborting(name, reason))
+      Desk.give_up(job.number, outcome_of(reason))
+    }
+  }
+}
+
+table outcome_of(reason: Abort) -> NotDone {
+  :interrupted(:cancel)                             => :canceled
+  :interrupted(:quit | :take_break) or :night_ended => :unfinished
+  :fault(_)                                         => :failed
+}
+
+// Gets the mount onto a target that has `wanted` left, and returns the plan that it's tracking by.
+// If it can't, it leaves the target and returns none.
+fn Pilot.acquire(edit self, job: Job, wanted: Duration) -> Plan? {
+  claim Pilot.slew.calls.size <= 3 and Pilot.park.calls.size <= 3
+  claim Pilot.leave.calls.size == if result is none { 1 } else { 0 }
+  claim if result is some(plan) {
+    last Link.slew(_, _, sent) returned _ and identical(sent, plan.course)
+  }
 
   for _ in 0..max_tries {
     way_back = @halt()
-    if Desk.interruption() is some(cause) { fail @abort(target.name, :interrupted(cause)) }
-    if wanted <= 0s { fail Parting.time_up }
-    if @has_night_ended() { fail @abort(target.name, :night_ended) }
+    if @reason_to_abort() is some(reason) {
+      @leave(job, :aborted(reason))
+      return none
+    }
 
-    way = @way_to(target, wanted) catch refusal { fail Parting.refused(refusal) }
+    way = @way_to(job.target, wanted) catch refusal {
+      @leave(job, :refused(refusal))
+      return none
+    }
+
     :from_here(plan) = way else {
       @park()
       Logbook.record(:parked)
@@ -298,17 +338,22 @@ fn Pilot.acquire(edit self, target: Target, wanted: Duration) -> Plan {
 
     @slews += 1
     wanted_until = plan.starts + wanted
-    departure = Departure { number: @slews, target: target.name, plan, wanted_until }
-    match @slew(departure, way_back) {
-      :tracking => return plan
-      :parked(:missed) => {}
-      :parked(reason) => fail Parting.aborted(reason)
+    departure = Departure { number: @slews, target: job.target.name, plan, wanted_until }
+    match @slew(job, departure, way_back) {
+      :on_target => return plan
+      :too_late => {}
+      :aborted(_) => return none
     }
   }
 
-  if Desk.is_recalled() { fail Parting.aborted(:interrupted(:take_break)) }
-  Logbook.record(:gave_up(target.name))
-  fail Parting.out_of_tries
+  @leave(job, :out_of_tries)
+  none
+}
+
+// Why the mount may not set off for its target, or go on toward it.
+fn Pilot.reason_to_abort(self) -> Abort? {
+  if Desk.interruption() is some(cause) { return :interrupted(cause) }
+  if @has_night_ended() { :night_ended } else { none }
 }
 
 spec fn may_set_off(site: Site, course: Course, way_back: Path) -> Bool {
@@ -334,7 +379,8 @@ fn Pilot.set_off(edit self, course: Course, way_back: Path) -> Watch {
   Watch.new(course, @link.latest)
 }
 
-fn Pilot.slew(edit self, departure: Departure, way_back: Path) -> Ending {
+// A slew that doesn't reach its target ends at park. If it's aborted, so is the visit.
+fn Pilot.slew(edit self, job: Job, departure: Departure, way_back: Path) -> Arrival {
   proved require may_set_off(@site, departure.plan.course, way_back)
   claim before Link.slew(_, _, course) {
     Slew.begin called
@@ -346,39 +392,43 @@ fn Pilot.slew(edit self, departure: Departure, way_back: Path) -> Ending {
     line.latest == old @link.latest or leads_to_park(old @site, course)
   }
 
-  claim if result is :tracking {
+  claim if result is :on_target {
     last Link.slew(_, _, sent) returned _ and identical(sent, departure.plan.course)
   }
 
   claim Slew.begin.calls.size == 1
-  claim if result is :tracking { Slew.end_tracking called } else { Slew.end_parked called }
-  claim if last Desk.interruption returned some(cause) { result == :parked(:interrupted(cause)) }
-  claim if result is :parked(_) { is_parked(@site, @link.latest) }
+  claim if result is :on_target { Slew.end_tracking called } else { Slew.end_parked called }
+  claim if last Desk.interruption returned some(cause) { result == :aborted(:interrupted(cause)) }
+  claim if result is not :on_target { is_parked(@site, @link.latest) }
   claim before Slew.end_tracking(_, report) {
     departure.plan.course.is_tracking_at(report.time)
       and report.position == departure.plan.course.tracked_position(report.time)
   }
 
-  claim if result is :tracking {
+  claim if result is :on_target {
     @link.latest.position == departure.plan.course.tracked_position(@link.latest.time)
   }
 
   slew = Slew.begin(departure)
   watch = @set_off(departure.plan.course, way_back)
-  some(reason) = @approach(watch) else {
-    slew.end_tracking(@link.latest)
-    return :tracking
+  arrival = @approach(watch)
+  match arrival {
+    :on_target => {
+      slew.end_tracking(@link.latest)
+      return arrival
+    }
+    :too_late => Logbook.record(:missed(departure.target))
+    :aborted(reason) => @leave(job, :aborted(reason))
   }
 
-  _ = @abort(departure.target, reason)
   @park()
-  slew.end_parked(@site, @link.latest, reason)
-  :parked(reason)
+  slew.end_parked(@site, @link.latest)
+  arrival
 }
 
-// Waits for the mount to be on its target. Returns the reason if it has to give up.
-fn Pilot.approach(edit self, take watch: Watch) -> Abort? {
-  claim if result is none {
+// Waits for the mount to be on its target.
+fn Pilot.approach(edit self, take watch: Watch) -> Arrival {
+  claim if result is :on_target {
     @link.latest.motion == :tracking
       and (old watch).course.is_tracking_at(@link.latest.time)
       and @link.latest.position == (old watch).course.tracked_position(@link.latest.time)
@@ -389,13 +439,12 @@ fn Pilot.approach(edit self, take watch: Watch) -> Abort? {
   claim before Link.poll(_) { has_looked_for_cancel() }
 
   loop {
-    if Desk.interruption() is some(cause) { return :interrupted(cause) }
-    if @has_night_ended() { return :night_ended }
+    if @reason_to_abort() is some(reason) { return :aborted(reason) }
     match watch.assess(@link.latest) {
       :under_way => @poll_or_cancel()
-      :on_target => return none
-      :at_end => return :missed
-      :faulty(fault) => return :fault(fault)
+      :on_target => return :on_target
+      :at_end => return :too_late
+      :faulty(fault) => return :aborted(:fault(fault))
     }
   }
 }
@@ -432,19 +481,6 @@ fn Pilot.poll_and_credit(edit self, course: Course) {
   earlier = @link.latest
   @poll_or_cancel()
   Desk.credit(time_tracked(course, earlier, @link.latest, @night_end))
-}
-
-// A fault is treated as a cancel, so a mount that misbehaves isn't sent anywhere else unasked.
-fn Pilot.abort(self, target: Str, reason: Abort) -> Parting {
-  claim if reason is :fault(_) { Desk.cancel called }
-
-  // The log already says so if it's a break that has stopped the target.
-  if reason != :interrupted(:take_break) { Logbook.record(:aborting(target, reason)) }
-  if reason is :fault(_) { Desk.cancel() }
-
-  // A break that's asked for on the way to park mustn't bring the target back.
-  if reason is :night_ended { Desk.end_visit() }
-  :aborted(reason)
 }
 
 fn Pilot.poll_or_cancel(edit self) {

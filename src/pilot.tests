@@ -22,6 +22,7 @@ shared type TestMount {
   clock: MountClock,
   passed: List<Telemetry>,
   slowness: Int = 1,
+  is_deaf_to_stops: Bool = false,
   tracked: Map<Int, Duration> = Map(),
 }
 
@@ -83,6 +84,8 @@ fn TestMount.time_at(self, declination: Int) -> Duration {
 
 TestMount is Mount {
   fn exchange(edit self, line: Str) -> Mount.exchange {
+    if @is_deaf_to_stops and line.ends_with(" STOP") { return :ok(protocol.error_reply) }
+
     now = dusk + (@clock.now() - dusk) / @slowness
     @passed = [@latest()]
     @run_to(now)
@@ -547,6 +550,21 @@ test "a target that's stopped has had its time until then, and the word says wha
   expect Desk.all_jobs()[0].outcome() == outcome
   expect Desk.all_jobs()[0].had == time_by_log(Logbook.take_unshown(), "a").0
   expect report()[1] == "b: unfinished, 0 min"
+}
+
+test "a cancel or a quit still stops a target while the mount is being taken off its track" {
+  (stop, outcome) = each((Stop.cancel, "canceled"), (:quit, "unfinished"))
+  queue("a", -20.0, 30.0, each(1m, 1h))
+  fly(until: 100s, () => {
+    wait_for("tracking a")
+    Mount.is_deaf_to_stops = true
+    _ = tasks.sleep(2m)
+    if stop is :cancel { Desk.cancel() } else { Desk.quit() }
+    Mount.is_deaf_to_stops = false
+  })
+
+  expect story().last_items(2) == ["a canceled", "parked"]
+  expect report() == ["a: {outcome}, 1 min"]
 }
 
 test "time after the night's end doesn't count, however late the mount's report comes" {

@@ -1,6 +1,6 @@
 // A slew in progress. It can't be copied or dropped, and only the two functions here that end it
 // can take it apart, so every slew ends exactly once.
-import ./events { Abort, Departure }
+import ./events { Departure }
 import ./logbook { Logbook }
 import ./protocol { Telemetry }
 import ./site { Site }
@@ -29,13 +29,13 @@ pub fn Slew.end_tracking(take self, report: Telemetry) {
   Logbook.record(:slew_ended(number, target, :tracking))
 }
 
-pub fn Slew.end_parked(take self, site: Site, report: Telemetry, reason: Abort) {
+pub fn Slew.end_parked(take self, site: Site, report: Telemetry) {
   proved require is_parked(site, report)
   claim Logbook.record.calls.size == 1
   claim before Logbook.record(event) {
-    event is :slew_ended(ended, _, :parked(_)) and ended == (old self).number
+    event is :slew_ended(ended, _, :parked) and ended == (old self).number
   }
 
   Slew { number, target } = take self
-  Logbook.record(:slew_ended(number, target, :parked(reason)))
+  Logbook.record(:slew_ended(number, target, :parked))
 }
