@@ -1,3 +1,4 @@
+import ./samples { start_time }
 import ./sky { Coordinates }
 
 fn orders_for(names: [Str]) -> Orders {
@@ -49,8 +50,6 @@ test "a target that comes back has its old place, and the time that it has left"
   expect orders.drop("b") == 1 and orders.is_over()
 }
 
-const dusk = Moment.epoch()
-
 fn time_left_in_queue(orders: Orders) -> List<(Int, Duration)> {
   orders.waiting().map(job => (Int(job.number), job.time_left()))
 }
@@ -65,9 +64,9 @@ test "a break returns the target to its place at once, and holds the queue until
 
   expect orders.end_visit()
   orders.note_parked()
-  expect not orders.note_time(dusk) and not orders.note_time(dusk + 299s)
+  expect not orders.note_time(start_time) and not orders.note_time(start_time + 299s)
   expect orders.next_target() is none and not orders.has_newcomer()
-  expect orders.note_time(dusk + 5m) and not orders.note_time(dusk + 6m)
+  expect orders.note_time(start_time + 5m) and not orders.note_time(start_time + 6m)
   expect orders.next_target()?.target.name == "a"
 }
 
@@ -75,10 +74,11 @@ test "a second break replaces the first, whether it's shorter or longer" {
   var orders = orders_for([])
   length = each(1m, 1h)
   _ = orders.take_break(5m)
-  _ = orders.note_time(dusk)
+  _ = orders.note_time(start_time)
   _ = orders.take_break(length)
-  expect not orders.note_time(dusk + 2m) and not orders.note_time(dusk + 2m + length - 1ms)
-  expect orders.note_time(dusk + 2m + length)
+  expect not orders.note_time(start_time + 2m)
+    and not orders.note_time(start_time + 2m + length - 1ms)
+  expect orders.note_time(start_time + 2m + length)
 }
 
 test "after a break and a quick resume, the pilot still has to leave its target" {
@@ -100,7 +100,7 @@ test "the end of a break doesn't undo a cancel that came before it or during it"
   _ = orders.take_break(1m)
   if not cancels_first { orders.cancel() }
   orders.note_parked()
-  expect not orders.note_time(dusk) and orders.note_time(dusk + 1m)
+  expect not orders.note_time(start_time) and orders.note_time(start_time + 1m)
   expect orders.next_target() is none
 
   orders.resume()

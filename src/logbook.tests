@@ -1,24 +1,21 @@
 import ./events { Departure }
 import ./planner
-import ./samples { Place, target_at }
-
-const eight_o_clock = Moment.from_seconds(1_800_000_000)
+import ./samples { Place, start_time, target_at }
 
 test "a slew is announced with what will end its track, if that comes in time to matter" {
   site = Place.open_field.site()
-  plan =
-    planner.plan(site, site.park(), target_at(site, eight_o_clock, -15.0, 30.0), eight_o_clock, 1h)
-  long = Departure { number: 1, target: "M1", plan, wanted_until: eight_o_clock + 2h }
+  plan = planner.plan(site, site.park(), target_at(site, start_time, -15.0, 30.0), start_time, 1h)
+  long = Departure { number: 1, target: "M1", plan, wanted_until: start_time + 2h }
   expect Event.slew_began(long).text().starts_with("slew 1 to M1: pier west, wrap 0\" to 270")
   expect Event.slew_began(long).text().ends_with(", flip due at 08:59:50")
 
-  short = Departure { ..long, wanted_until: eight_o_clock + 30m }
+  short = Departure { ..long, wanted_until: start_time + 30m }
   expect Event.slew_began(short).text().ends_with(", no flip")
 }
 
 test "events are shown once, in order, and set the status" {
   site = Place.open_field.site()
-  var pages = Pages.new(Telemetry { time: eight_o_clock, position: site.park(), motion: :still })
+  var pages = Pages.new(Telemetry { time: start_time, position: site.park(), motion: :still })
   expect pages.latest().text(site) == "08:00:00 parked: alt 50.0, az 0.0, wrap 0\""
 
   pages.record(:slew_ended(1, "M1", :tracking))
@@ -32,7 +29,7 @@ test "events are shown once, in order, and set the status" {
 
 test "nothing is written after the report, or counts against it" {
   site = Place.open_field.site()
-  var pages = Pages.new(Telemetry { time: eight_o_clock, position: site.park(), motion: :still })
+  var pages = Pages.new(Telemetry { time: start_time, position: site.park(), motion: :still })
   pages.report([])
   pages.answer("queued M1")
   pages.complain("M2 isn't in the queue")

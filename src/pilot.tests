@@ -7,11 +7,9 @@ import ./desk { Orders }
 import ./horizon
 import ./logbook { Pages }
 import ./protocol { Mount }
-import ./samples { Place }
+import ./samples { DeclinationDegrees, HourAngleDegrees, Place, start_time }
 import ./simulator { MountClock, Simulator }
 import ./sky
-
-const dusk = Moment.from_seconds(1_800_000_000)
 
 // The simulator, with a record of where it has been since the request before last. Its motors take
 // `slowness` times as long as they should. `tracked` is how long it has really spent tracking at
@@ -27,17 +25,17 @@ shared type TestMount {
 }
 
 fn TestMount.new(site: Site) -> TestMount {
-  simulator = Simulator.new(site.park(), dusk)
-  clock = MountClock { start: dusk, started: Clock.monotonic(), speed: 1 }
-  TestMount { site, passed: [simulator.telemetry(dusk)], simulator, clock }
+  simulator = Simulator.new(site.park(), start_time)
+  clock = MountClock { start: start_time, started: Clock.monotonic(), speed: 1 }
+  TestMount { site, passed: [simulator.telemetry(start_time)], simulator, clock }
 }
 
 fn TestMount.latest(self) -> Telemetry { @passed[@passed.size - 1] }
 
 fn TestMount.move_to(edit self, site: Site) {
   @site = site
-  @simulator = Simulator.new(site.park(), dusk)
-  @passed = [@simulator.telemetry(dusk)]
+  @simulator = Simulator.new(site.park(), start_time)
+  @passed = [@simulator.telemetry(start_time)]
 }
 
 fn TestMount.slow_down(edit self, slowness: Int) { @slowness = slowness }
@@ -86,7 +84,7 @@ TestMount is Mount {
   fn exchange(edit self, line: Str) -> Mount.exchange {
     if @is_deaf_to_stops and line.ends_with(" STOP") { return :ok(protocol.error_reply) }
 
-    now = dusk + (@clock.now() - dusk) / @slowness
+    now = start_time + (@clock.now() - start_time) / @slowness
     @passed = [@latest()]
     @run_to(now)
 
@@ -115,9 +113,9 @@ fn keeps_the_rules() -> Bool {
   )
 }
 
-// The angles are degrees, at dusk.
+// The angles are degrees, at the start.
 fn queue(name: Str, hour_angle: F64, declination: F64, duration: Duration) {
-  coordinates = samples.target_at(Mount.site, dusk, hour_angle, declination)
+  coordinates = samples.target_at(Mount.site, start_time, hour_angle, declination)
   Desk.add(Target { name, coordinates, duration })
 }
 
@@ -130,7 +128,7 @@ fn fly(poll_interval: Duration = 1s, until: Duration? = none, observer: fn()) {
         observer()
         Desk.finish()
       },
-      () => run(site, poll_interval, until.map(length => dusk + length)),
+      () => run(site, poll_interval, until.map(length => start_time + length)),
     )
   })
 
@@ -431,9 +429,6 @@ test "whatever the line loses or delays, a cancel ends parked" {
   expect not story().any(line => line.contains("never"))
 }
 
-type HourAngleDegrees = Int where -180 <= it <= 180
-type DeclinationDegrees = Int where -90 <= it <= 90
-
 type Step =
   | add(HourAngleDegrees, DeclinationDegrees)
   | wait(Seconds)
@@ -487,7 +482,7 @@ test "at any site, a night keeps the rules, and a cancel parks and stays parked"
 test "a cancel that comes before the slew has begun leaves the mount where it is" {
   // The link opens, and the pilot takes the target. Then its next request has to be repeated.
   queue("a", 30.0, 10.0, 1m)
-  Mount.exchange.answer_next(:ok("1 {dusk.ms()} 0,0 STILL"))
+  Mount.exchange.answer_next(:ok("1 {start_time.ms()} 0,0 STILL"))
   for _ in 0..2 { Mount.exchange.answer_next(:timed_out) }
   fly(() => {
     _ = tasks.sleep(100ms)
@@ -733,7 +728,7 @@ test "the mount sets off within a minute of a target coming into reach" {
   Mount.move_to(site)
   queue("a", hour_angle - F64(seconds) / 240.0, declination, 1s)
   target = Desk.all_jobs()[0].target.coordinates
-  var in_reach = dusk
+  var in_reach = start_time
   while not can_reach(site, target, in_reach) { in_reach += 1s }
 
   fly(poll_interval: 2s, until: 1h, () => {})
@@ -752,7 +747,7 @@ fn can_reach(site: Site, target: sky.Coordinates, time: Moment) -> Bool {
 
 // How long the log says that this target has been tracked, and in how many stretches.
 fn time_by_log(entries: [logbook.Entry], name: Str) -> (Duration, Int) {
-  var total = 0s, stretches = 0, since: Moment? = none, track_ends = dusk
+  var total = 0s, stretches = 0, since: Moment? = none, track_ends = start_time
   for entry in entries {
     :event(time, event) = entry else continue
     match event {
@@ -839,7 +834,7 @@ test "any night with an end keeps the rules, and the report is true of its log" 
   entries = Logbook.take_unshown()
   for entry in entries {
     if entry is :event(time, :slew_began(_) | :slew_ended(_, _, :tracking)) {
-      expect time < dusk + until
+      expect time < start_time + until
     }
   }
 
@@ -866,7 +861,7 @@ test "whatever the line loses or delays, the mount is only sent to park after th
   for call in Mount.exchange.calls {
     expect not (has_ended and call.args.line.contains("TRACK"))
     if call.result is :ok(line) and protocol.parse_reply(line) is some(reply) {
-      has_ended = has_ended or reply.telemetry.time >= dusk + 1m
+      has_ended = has_ended or reply.telemetry.time >= start_time + 1m
     }
   }
 
@@ -923,14 +918,14 @@ test "a break parks a mount that's slewing, tracking or flipping, and costs the 
     expect Desk.waiting().map(job => job.time_left()) == [10m - had, 1m]
   })
 
-  expect_only_parking(Stretch { from: dusk + pause, to: dusk + pause + 5m })
+  expect_only_parking(Stretch { from: start_time + pause, to: start_time + pause + 5m })
   entries = Logbook.take_unshown()
   expect 10m <= time_by_log(entries, "a").0 <= 10m + 1s
   expect report() == ["a: done, 10 min", "b: done, 1 min"]
 
   times = entries.filter_map(entry => match entry {
-    :event(time, :break_over(_) | :slew_began(_)) if time > dusk + pause =>
-      some(time - dusk - pause)
+    :event(time, :break_over(_) | :slew_began(_)) if time > start_time + pause =>
+      some(time - start_time - pause)
     else => none
   })
 
@@ -1061,7 +1056,7 @@ test "a break that outlasts the night leaves a target unfinished, even one that 
   })
 
   expect report() == ["a: unfinished, 2 min", "never: unfinished, 0 min"]
-  expect Mount.clock.now() <= dusk + 10m + 1s
+  expect Mount.clock.now() <= start_time + 10m + 1s
 }
 
 test "whatever the line loses or delays, a break isn't credited, and the target is then done" {
@@ -1126,7 +1121,7 @@ test "however late the reports come, a target is only done if the mount has trac
 }
 
 test "after a break, the mount only turns the long way if the time that's left needs it" {
-  // The shorter way, the cables end the track 40 minutes after dusk.
+  // The shorter way, the cables end the track 40 minutes after the start.
   (length, is_long_way) = each((1m, false), (15m, true))
   Mount.move_to(Place.twisted_cables.site())
   queue("a", -50.0, 50.0, 30m)

@@ -1,26 +1,27 @@
 import random
 import ./axes { Path }
 import ./horizon
-import ./samples { Place, pointing_error, stays_within_limits, target_at }
-
-const evening = Moment.from_seconds(1_800_000_000)
+import ./samples {
+  DeclinationDegrees, HourAngleDegrees, Place, pointing_error, start_time, stays_within_limits,
+  target_at,
+}
 
 // Plans from park. The angles are degrees.
 fn plan_at(place: Place, hour_angle: F64, declination: F64, wanted: Duration = 1h) -> Plan {
   site = place.site()
-  plan(site, site.park(), target_at(site, evening, hour_angle, declination), evening, wanted)
+  plan(site, site.park(), target_at(site, start_time, hour_angle, declination), start_time, wanted)
 }
 
 test "a target in the east is met from the west side, with a flip due at the meridian" {
   found = plan_at(:open_field, -15.0, 30.0)
   expect found.side == :west and not found.flips_now and found.limit == :meridian
-  expect (found.ends - evening).seconds() == 3590  // a sidereal hour
+  expect (found.ends - start_time).seconds() == 3590  // a sidereal hour
 }
 
 test "at the end of that track, the next plan is a flip through the pole" {
   site = Place.open_field.site()
   first = plan_at(:open_field, -15.0, 30.0)
-  flip = plan(site, first.course.end(), target_at(site, evening, -15.0, 30.0), first.ends, 1h)
+  flip = plan(site, first.course.end(), target_at(site, start_time, -15.0, 30.0), first.ends, 1h)
   expect flip.side == :east and flip.flips_now and flip.limit == :horizon
   expect flip.course.approach.length() > 179 * 3600
 }
@@ -54,9 +55,6 @@ test "each refusal" {
   expect plan_at(:tall_tree, 80.0, 20.0) fails :no_clear_path
 }
 
-type HourAngleDegrees = Int where -180 <= it <= 180
-type DeclinationDegrees = Int where -90 <= it <= 90
-
 test "the model agrees that a plan stays within limits, and on its target" (
   place: Place,
   targets: [(HourAngleDegrees, DeclinationDegrees); 3],
@@ -64,13 +62,13 @@ test "the model agrees that a plan stays within limits, and on its target" (
   site = place.site()
   var from = site.park()
   for (hour_angle, declination) in targets {
-    target = target_at(site, evening, F64(hour_angle), F64(declination))
-    found = plan(site, from, target, evening, 1h) catch _ { continue }
+    target = target_at(site, start_time, F64(hour_angle), F64(declination))
+    found = plan(site, from, target, start_time, 1h) catch _ { continue }
     expect stays_within_limits(site, found.course.approach)
     expect stays_within_limits(site, Path.through(found.course.approach.end(), [
       found.course.end(),
     ]))
-    expect evening + slew_time(found.course.approach.length()) < found.starts
+    expect start_time + slew_time(found.course.approach.length()) < found.starts
     for time in [found.starts, found.starts + 5s, found.ends] {
       expect pointing_error(site, found.course.tracked_position(time), target, time) < 3.0
     }
@@ -86,8 +84,8 @@ test "a target that's a degree above the mask can be reached from park" {
     for declination in -80..90 by 20 {
       (altitude, azimuth) = samples.altitude_and_azimuth(site, F64(hour_angle), F64(declination))
       if not (horizon.Direction { altitude, azimuth }).clears(site.horizon, 1.0) { continue }
-      target = target_at(site, evening, F64(hour_angle), F64(declination))
-      expect plan(site, site.park(), target, evening, 1h) succeeds
+      target = target_at(site, start_time, F64(hour_angle), F64(declination))
+      expect plan(site, site.park(), target, start_time, 1h) succeeds
     }
   }
 }
@@ -95,7 +93,7 @@ test "a target that's a degree above the mask can be reached from park" {
 test "a target just short of the wrap limit is met a whole turn back, where there's room to track" {
   site = Place.twisted_cables.site()
   from = Axes { wrap: 720_000, swing: -40 * 3600 }
-  found = plan(site, from, target_at(site, evening, -40.03, 50.0), evening, 1s)
+  found = plan(site, from, target_at(site, start_time, -40.03, 50.0), start_time, 1s)
   expect found.course.approach.end().wrap < -570_000
 }
 
@@ -137,13 +135,13 @@ test "at any site, a target that's within easy reach isn't refused, wherever the
   for goal in rng.sample(goals, 4) {
     from = positions[rng.below(positions.size)]
     (hour_angle, declination) = samples.place_in_sky(site, goal)
-    target = target_at(site, evening, hour_angle, declination)
-    found = plan(site, from, target, evening, 1m)
+    target = target_at(site, start_time, hour_angle, declination)
+    found = plan(site, from, target, start_time, 1m)
     expect stays_within_limits(site, found.course.approach)
     expect pointing_error(site, found.course.approach.end(), target, found.starts) < 3.0
 
     // The mount is in time, and isn't kept waiting long.
-    arrives = evening + slew_time(found.course.approach.length())
+    arrives = start_time + slew_time(found.course.approach.length())
     expect arrives < found.starts < arrives + 3m
   }
 }
@@ -163,9 +161,9 @@ test "a target that crosses within 5 minutes isn't refused if the cables allow e
     wrap_at_park_arcsec: park * 3600,
   }
 
-  crossing = evening + 1s * seconds
+  crossing = start_time + 1s * seconds
   target = target_at(site, crossing, if is_under_pole { 180.0 } else { 0.0 }, 70.0)
-  found = plan(site, site.park(), target, evening, 1h) catch refusal {
+  found = plan(site, site.park(), target, start_time, 1h) catch refusal {
     // The mount may arrive too late for the near side.
     expect refusal == :past_wrap_limit and park < 0 and seconds < 60
     return
@@ -181,11 +179,11 @@ test "the model agrees on when a target is next in view" (
   declination: DeclinationDegrees,
 ) {
   site = place.site()
-  target = target_at(site, evening, F64(hour_angle), F64(declination))
-  found = next_in_view(site, target, evening, evening + 6h, none)
+  target = target_at(site, start_time, F64(hour_angle), F64(declination))
+  found = next_in_view(site, target, start_time, start_time + 6h, none)
   if found is some(time) { expect model_sees(site, hour_angle, declination, time, 0.0) }
   for minute in 1..=360 {
-    time = evening + 1m * minute
+    time = start_time + 1m * minute
     if model_sees(site, hour_angle, declination, time, 0.3) {
       expect found is some(first) and first <= time
       return
@@ -193,9 +191,9 @@ test "the model agrees on when a target is next in view" (
   }
 }
 
-// Whether the target is this many degrees clear of the mask. Its hour angle is as of the evening.
+// Whether the target is this many degrees clear of the mask. Its hour angle is as of the start.
 fn model_sees(site: Site, hour_angle: Int, declination: Int, time: Moment, margin: F64) -> Bool {
-  turned = (time - evening).float_seconds() * 360.98564736629 / 86_400.0
+  turned = (time - start_time).float_seconds() * 360.98564736629 / 86_400.0
   (altitude, azimuth) =
     samples.altitude_and_azimuth(site, F64(hour_angle) + turned, F64(declination))
   (horizon.Direction { altitude, azimuth }).clears(site.horizon, margin)
@@ -208,8 +206,8 @@ test "at any site with cables to spare, the counterweight is never taken over th
   var from = site.park()
   for _ in 0..24 {
     declination = F64(rng.between(-90, 90))
-    target = target_at(site, evening, F64(rng.between(-180, 180)), declination)
-    found = plan(site, from, target, evening, 1m * rng.between(1, 600)) catch _ { continue }
+    target = target_at(site, start_time, F64(rng.between(-180, 180)), declination)
+    found = plan(site, from, target, start_time, 1m * rng.between(1, 600)) catch _ { continue }
     from = if rng.below(2) == 0 { found.course.approach.end() } else { found.course.end() }
     expect (from.wrap - site.wrap_at_park_arcsec).abs() <= 90 * 3600
   }

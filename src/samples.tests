@@ -1,9 +1,15 @@
-// Sites for the tests, and a model of the sky that shares no code with the program.
+// A time and sites for the tests, and a model of the sky that shares no code with the program.
 import random { Rng }
 import ./axes { Axes, Path }
 import ./horizon { Direction, Mask }
 import ./site { Site }
 import ./sky { Coordinates }
+
+// 2027-01-15T08:00:00Z. The program takes no notice of the Sun, so any time would do.
+pub const start_time = Moment.from_seconds(1_800_000_000)
+
+pub type HourAngleDegrees = Int where -180 <= it <= 180
+pub type DeclinationDegrees = Int where -90 <= it <= 90
 
 // 10 degrees all round, with a tree in the north-west and a roof in the south-east.
 fn garden_mask(tree_height: F64 = 55.0) -> Mask {
