@@ -1,8 +1,11 @@
 // The pilot flies the simulated mount, with the limits checked by the model at every step.
 import random
 import sim
-import ./console
 import ./desk { Orders }
+import ./flight {
+  Stretch, below_mask, expect_only_parking, field_with_mast, fly, queue, queue_the_long_way_round,
+  report, story, story_so_far, take_break, tell, time_by_log, wait_for,
+}
 import ./horizon
 import ./logbook { Pages }
 import ./protocol { Mount }
@@ -13,77 +16,6 @@ import ./test_mount { TestMount }
 with Mount = TestMount.new(Place.garden.site()),
   Desk = Orders.new(),
   Logbook = Pages.new(Mount.latest())
-
-// A telescope that's tracking has to be on the east side just when it looks west of the meridian.
-fn is_on_right_side(site: Site, report: Telemetry) -> Bool {
-  (hour_angle, _) = samples.place_in_sky(site, report.position)
-  westward = hour_angle.to_radians().sin()
-  report.motion != :tracking or F64(report.position.swing.sign()) * westward > -1e-9
-}
-
-fn keeps_the_rules() -> Bool {
-  Mount.passed.all(
-    report => samples.is_within_limits(Mount.site, report.position)
-      and is_on_right_side(Mount.site, report)
-  )
-}
-
-// The angles are degrees, at the start.
-fn queue(name: Str, hour_angle: F64, declination: F64, duration: Duration) {
-  coordinates = samples.target_at(Mount.site, start_time, hour_angle, declination)
-  Desk.add(Target { name, coordinates, duration })
-}
-
-// Runs the pilot beside the observer, until both are done.
-fn fly(poll_interval: Duration = 1s, until: Duration? = none, observer: fn()) {
-  site = Mount.site
-  always(keeps_the_rules, () => {
-    _ = tasks.all(
-      () => {
-        observer()
-        Desk.finish()
-      },
-      () => run(site, poll_interval, until.map(length => start_time + length)),
-    )
-  })
-
-  expect Mount.latest().position == site.park() and Mount.latest().motion == :still
-
-  // No target has been credited with more time than the mount has tracked it.
-  var credited = Map<Int, Duration>()
-  for job in Desk.all_jobs() {
-    credited.get_or_insert(job.target.coordinates.declination, 0s) += job.had
-  }
-
-  for declination, time in credited { expect time <= Mount.time_at(declination) }
-}
-
-// What has happened, in short. Every slew has to have ended, once, before the next began.
-fn story() -> List<Text> { tell(Logbook.take_unshown()) }
-
-fn tell(entries: [logbook.Entry]) -> List<Text> {
-  var lines = List<Text>(), open: Int? = none
-  for entry in entries {
-    :event(_, event) = entry else continue
-    match event {
-      :slew_began(departure) => {
-        expect open is none
-        open = departure.number
-        verb = if departure.plan.flips_now { "flip" } else { "slew" }
-        lines.push("{verb} to {departure.target}, {departure.plan.side.name}")
-      }
-      :slew_ended(number, _, ending) => {
-        expect open.take() == number
-        lines.push(if ending is :tracking { "ends tracking" } else { "ends parked" })
-      }
-      :parking => {}
-      else => lines.push(event.text())
-    }
-  }
-
-  expect open is none
-  lines
-}
 
 test "a flip that falls due while tracking runs as a fresh slew" {
   Mount.move_to(each(Place.garden, :southern_garden, :tropics, :twisted_cables).site())
@@ -433,8 +365,6 @@ test "at the night's end the mount parks, whether it's slewing, tracking or flip
   expect Desk.count() == 1
 }
 
-fn report() -> List<Text> { Desk.all_jobs().map(job => job.report_line()) }
-
 type Stop = cancel | quit | cancel_then_quit | quit_then_cancel | stall
 
 test "a target that's stopped has had its time until then, and the word says what stopped it" {
@@ -502,14 +432,6 @@ test "a target that's missed three times in a row has failed" {
   queue("a", 10.0, 85.0, 10s)
   fly(poll_interval: 13h, until: 1000h, () => {})
   expect report() == ["a: failed, 0 min"]
-}
-
-const below_mask = "it's below the horizon mask, or about to be"
-
-// An open field, with a mast in the south-east that a target on the equator passes behind.
-fn field_with_mast() -> Site {
-  mask: horizon.Mask = List.filled_by(360, azimuth => if azimuth == 120 { 30.0 } else { 0.0 })
-  Site { ..Place.open_field.site(), horizon: mask }
 }
 
 test "a target waits in its place until it has risen, but doesn't take the mount from another" {
@@ -593,16 +515,6 @@ test "a cancel while the mount waits only pauses the queue" {
   expect report() == ["a: done, 1 min"]
 }
 
-// The cables make the mount turn the long way to this target, and back, which takes 75 s.
-fn queue_the_long_way_round() {
-  Mount.move_to(Place.twisted_cables.site())
-  queue("far", -30.0, 50.0, 1s)
-}
-
-fn wait_for(activity: Str) {
-  while Logbook.latest().activity != activity { _ = tasks.sleep(1s) }
-}
-
 test "a mount that's parking to wait turns back for a target that comes into reach" {
   queue_the_long_way_round()
   queue("rising", -74.6, 0.0, 1m)
@@ -658,37 +570,6 @@ test "the mount sets off within a minute of a target coming into reach" {
 fn can_reach(site: Site, target: sky.Coordinates, time: Moment) -> Bool {
   _ = planner.plan(site, site.park(), target, time, 1s) catch _ { return false }
   true
-}
-
-// How long the log says that this target has been tracked, and in how many stretches.
-fn time_by_log(entries: [logbook.Entry], name: Str) -> (Duration, Int) {
-  var total = 0s, stretches = 0, since: Moment? = none, track_ends = start_time
-  for entry in entries {
-    :event(time, event) = entry else continue
-    match event {
-      :slew_began(departure) => track_ends = departure.plan.ends
-      :slew_ended(_, target, :tracking) if target == name => since = time
-      :observed(_) | :track_ended(..) | :aborting(..) => {
-        start = since.take() else continue
-        seen = if event is :aborting(_, :fault(_)) { last_seen_tracking(time) } else { time }
-        total += min(seen, track_ends) - start
-        stretches += 1
-      }
-      else => {}
-    }
-  }
-
-  (total, stretches)
-}
-
-fn last_seen_tracking(before: Moment) -> Moment {
-  times = Mount.exchange.calls.filter_map(call => {
-    :ok(line) = call.result else return none
-    Telemetry { time, motion, .. } = (try protocol.parse_reply(line)).telemetry
-    if motion == :tracking and time <= before { some(time) } else { none }
-  })
-
-  times.last() else panic("the mount has been seen tracking")
 }
 
 // Targets on the equator, most of which soon come into reach or go out of it.
@@ -802,24 +683,6 @@ test "the desk knows how long a target has had while it's still being tracked or
   })
 }
 
-fn take_break(length: Duration) { console.obey(Mount.site, :take_break(length)) }
-
-data Stretch { from: Moment, to: Moment }
-
-// Goes by what passed on the line, and not by the log.
-fn expect_only_parking(stretch: Stretch) {
-  for call in Mount.exchange.calls {
-    :ok(line) = call.result else continue
-    Telemetry { time, motion, .. } = protocol.parse_reply(line)?.telemetry else continue
-    if stretch.from < time < stretch.to {
-      expect motion is :still | :slewing
-      if protocol.parse_request(call.args.line)?.command is some(:slew(course)) {
-        expect course.track is none and course.end() == Mount.site.park()
-      }
-    }
-  }
-}
-
 test "a break parks a mount that's slewing, tracking or flipping, and costs the target nothing" {
   (pause, ending) = each((10s, "ends parked"), (1m, "parked"), (140s, "ends parked"))
   queue("a", -0.5, 30.0, 10m)
@@ -881,14 +744,6 @@ test "a slew that a break has stopped ends parked, however short the break" {
   })
 
   expect report() == ["far: done, 0 min"]
-}
-
-// For a test that looks while a slew is open.
-fn story_so_far() -> List<Text> {
-  Logbook.take_unshown().filter_map(entry => match entry {
-    :event(_, event) if event is not :slew_began(_) | :parking => some(event.text())
-    else => none
-  })
 }
 
 test "a break doesn't bring back a target that has been stopped, while its slew is parking" {
