@@ -9,8 +9,9 @@ import ./flight {
 import ./horizon
 import ./logbook { Pages }
 import ./protocol { Mount }
-import ./samples { DeclinationDegrees, HourAngleDegrees, Place, start_time }
+import ./samples { Place, start_time }
 import ./sky
+import ./steps { Seconds, Step, Steps, perform, time_asked }
 import ./test_mount { TestMount }
 
 with Mount = TestMount.new(Place.garden.site()),
@@ -149,8 +150,6 @@ test "a cancel at any moment parks the mount, and holds the queue" (seconds: Sec
   expect Desk.waiting().last()?.target.name == "never"
 }
 
-type Seconds = Int where 0 <= it <= 150
-
 test "a cancel stops a slew without waiting for the next poll, and resume goes on" {
   queue("a", 30.0, 10.0, 1m)
   queue("b", 30.0, 60.0, 10s)
@@ -276,31 +275,11 @@ test "whatever the line loses or delays, a cancel ends parked" {
   expect not story().any(line => line.contains("never"))
 }
 
-type Step =
-  | add(HourAngleDegrees, DeclinationDegrees)
-  | wait(Seconds)
-  | cancel
-  | resume
-  | stall
-  | quit
-
-type Steps = List<Step> where it.size <= 12
-
-test "any night keeps the rules" (place: Place, steps: Steps) {
+test "any night keeps the rules" (place: Place, drawn: Steps) {
   set_time_limit(120s)
   Mount.move_to(place.site())
-  fly(poll_interval: 5s, () => {
-    for step in steps {
-      match step {
-        :add(hour_angle, declination) => queue("a", F64(hour_angle) - 0.4, F64(declination), 2m)
-        :wait(seconds) => _ = tasks.sleep(1s * seconds)
-        :cancel => Desk.cancel()
-        :resume => Desk.resume()
-        :stall => Mount.knock(0)
-        :quit => Desk.quit()
-      }
-    }
-  })
+  steps = drawn.filter(step => step is not :add(..) | :drop(_) | :take_break(_))
+  fly(poll_interval: 5s, () => { _ = perform(steps.first_items(12)) })
 
   _ = story()
 }
@@ -365,26 +344,21 @@ test "at the night's end the mount parks, whether it's slewing, tracking or flip
   expect Desk.count() == 1
 }
 
-type Stop = cancel | quit | cancel_then_quit | quit_then_cancel | stall
-
 test "a target that's stopped has had its time until then, and the word says what stopped it" {
   // It's being tracked at the first of these times, and flipped at the second.
   pause = each(90s, 140s)
-  (stop, outcome) = each(
-    (Stop.cancel, job.Outcome.canceled),
-    (:quit, :unfinished),
-    (:cancel_then_quit, :canceled),
-    (:quit_then_cancel, :unfinished),
-    (:stall, :failed),
+  (steps, outcome) = each<(List<Step>, job.Outcome)>(
+    ([:cancel], :canceled),
+    ([:quit], :unfinished),
+    ([:cancel, :quit], :canceled),
+    ([:quit, :cancel], :unfinished),
+    ([:stall], :failed),
   )
   queue("a", -0.5, 30.0, 1h)
   queue("b", 10.0, 60.0, 1m)
   fly(until: 2h, () => {
     _ = tasks.sleep(pause)
-    if stop is :cancel | :cancel_then_quit { Desk.cancel() }
-    if stop is :quit | :cancel_then_quit | :quit_then_cancel { Desk.quit() }
-    if stop is :quit_then_cancel { Desk.cancel() }
-    if stop is :stall { Mount.knock(0) }
+    _ = perform(steps)
   })
 
   expect Desk.all_jobs()[0].outcome() == outcome
@@ -393,13 +367,13 @@ test "a target that's stopped has had its time until then, and the word says wha
 }
 
 test "a cancel or a quit still stops a target while the mount is being taken off its track" {
-  (stop, outcome) = each((Stop.cancel, "canceled"), (:quit, "unfinished"))
+  (step, outcome) = each((Step.cancel, "canceled"), (:quit, "unfinished"))
   queue("a", -20.0, 30.0, each(1m, 1h))
   fly(until: 100s, () => {
     wait_for("tracking a")
     Mount.is_deaf_to_stops = true
     _ = tasks.sleep(2m)
-    if stop is :cancel { Desk.cancel() } else { Desk.quit() }
+    _ = perform([step])
     Mount.is_deaf_to_stops = false
   })
 
@@ -529,16 +503,12 @@ test "a mount that's parking to wait turns back for a target that comes into rea
 }
 
 test "a mount doesn't turn back after a cancel or a stall, or in a night with no end" {
-  stop = each(some(Stop.cancel), :stall, none)
+  (steps, until) =
+    each<(List<Step>, Duration?)>(([:cancel, :resume], 1h), ([:stall], 1h), ([], none))
   queue_the_long_way_round()
-  fly(until: stop.map(_ => 1h), () => {
+  fly(until: until, () => {
     wait_for("parking")
-    if stop == :cancel {
-      Desk.cancel()
-      Desk.resume()
-    }
-
-    if stop == :stall { Mount.knock(0) }
+    _ = perform(steps)
     _ = tasks.sleep(2s)
     queue("next", -60.0, 50.0, 1s)
   })
@@ -572,59 +542,17 @@ fn can_reach(site: Site, target: sky.Coordinates, time: Moment) -> Bool {
   true
 }
 
-// Targets on the equator, most of which soon come into reach or go out of it.
-table Sight | hour_angle: F64 {
-  rising    | -89.5
-  mast      | -53.8
-  high      | -20.0
-  meridian  | -1.5
-  setting   | 89.2
-  below     | 150.0
-}
-
-type NightStep =
-  | add(Sight, Seconds)
-  | wait(Seconds)
-  | drop(Seconds)
-  | take_break(Seconds)
-  | cancel
-  | resume
-  | stall
-
-type NightSteps = List<NightStep> where it.size <= 12
-
 test "any night with an end keeps the rules, and the report is true of its log" (
-  steps: NightSteps,
+  drawn: Steps,
   length: Seconds,
 ) {
   set_time_limit(120s)
   Mount.move_to(Site { ..field_with_mast(), wrap_limit_arcsec: each(320_400, 648_000) })
   (until, poll_interval) = (1s + 8s * length, 5s)
-  var asked = List<Duration>(), breaks = List<Stretch>()
-  fly(poll_interval, until, () => {
-    for step in steps {
-      now = Mount.clock.now()
-      if step is :take_break(_) | :resume {
-        for edit earlier in breaks { earlier.to = min(earlier.to, now) }
-      }
-
-      match step {
-        :add(sight, seconds) => {
-          queue("{asked.size}", sight.hour_angle, 0.0, 1s + 2s * seconds)
-          asked.push(1s + 2s * seconds)
-        }
-        :wait(seconds) => _ = tasks.sleep(1s * seconds)
-        :drop(number) => _ = Desk.drop("{number % 4}")
-        :take_break(seconds) => {
-          take_break(1s + 1s * seconds)
-          breaks.push(Stretch { from: now, to: now + 1s + 1s * seconds })
-        }
-        :cancel => Desk.cancel()
-        :resume => Desk.resume()
-        :stall => Mount.knock(0)
-      }
-    }
-  })
+  kept = drawn.filter(step => step is not :add_anywhere(..) | :quit)
+  steps = kept.first_items(12)
+  var breaks = List<Stretch>()
+  fly(poll_interval, until, () => { breaks = perform(steps) })
 
   for stretch in breaks { expect_only_parking(stretch) }
   entries = Logbook.take_unshown()
@@ -633,6 +561,12 @@ test "any night with an end keeps the rules, and the report is true of its log" 
       expect time < start_time + until
     }
   }
+
+  asked = steps.filter_map(step => if step is :add(_, seconds) {
+    some(time_asked(seconds))
+  } else {
+    none
+  })
 
   jobs = Desk.all_jobs()
   expect jobs.size == asked.size
@@ -747,18 +681,17 @@ test "a slew that a break has stopped ends parked, however short the break" {
 }
 
 test "a break doesn't bring back a target that has been stopped, while its slew is parking" {
-  (stop, outcome) = each(
-    (some(Stop.cancel), "canceled"),
-    (:stall, "failed"),
-    (:quit, "unfinished"),
-    (none, "unfinished"),
+  // In the last case, it's the night's end that stops the target.
+  (steps, until, outcome) = each<(List<Step>, Duration, Str)>(
+    ([:cancel], 1h, "canceled"),
+    ([:stall], 1h, "failed"),
+    ([:quit], 1h, "unfinished"),
+    ([], 1m, "unfinished"),
   )
   queue_the_long_way_round()
-  fly(until: if stop is none { 1m } else { 1h }, () => {
+  fly(until: until, () => {
     _ = tasks.sleep(1m)
-    if stop == :cancel { Desk.cancel() }
-    if stop == :stall { Mount.knock(0) }
-    if stop == :quit { Desk.quit() }
+    _ = perform(steps)
     wait_for("parking")
     take_break(1s)
     expect Desk.count() == 0
@@ -908,24 +841,14 @@ test "after a break, the mount only turns the long way if the time that's left n
   expect are_long == [false, is_long_way] and report() == ["a: done, 30 min"]
 }
 
-type Interruption = wait(Seconds) | take_break(Seconds) | cancel | resume | stall
-type Interruptions = List<Interruption> where it.size <= 6
-
 test "whatever came before it, a break says that the queue is paused just if the night won't go on" (
-  steps: Interruptions,
+  drawn: Steps,
 ) {
   set_time_limit(120s)
+  steps = drawn.filter(step => step is :wait(_) | :take_break(_) | :cancel | :resume | :stall)
   for _ in 0..8 { queue("a", -60.0, 80.0, 1h) }
   fly(poll_interval: 5s, until: 2h, () => {
-    for step in steps {
-      match step {
-        :wait(seconds) => _ = tasks.sleep(1s * seconds)
-        :take_break(seconds) => take_break(1s + 1s * seconds)
-        :cancel => Desk.cancel()
-        :resume => Desk.resume()
-        :stall => Mount.knock(0)
-      }
-    }
+    _ = perform(steps.first_items(6))
 
     // A stall takes a report to notice.
     _ = tasks.sleep(10s)
