@@ -81,39 +81,41 @@ fn is_on_right_side(site: Site, report: Telemetry) -> Bool {
   report.motion != :tracking or F64(report.position.swing.sign()) * westward > -1e-9
 }
 
-// What has happened, in short. Every slew has to have ended, once, before the next began.
+// What has happened since the last look, in short.
 pub fn story() -> List<Text> { tell(Logbook.take_unshown()) }
 
-// For a test that looks while a slew is open.
-pub fn story_so_far() -> List<Text> {
-  Logbook.take_unshown().filter_map(entry => match entry {
-    :event(_, event) if event is not :slew_began(_) | :parking => some(event.text())
-    else => none
-  })
-}
+// The same, for a test that looks while a slew is open.
+pub fn story_so_far() -> List<Text> { in_short(Logbook.take_unshown()) }
 
+// Every slew in these entries has to have ended, once, before the next began.
 pub fn tell(entries: [logbook.Entry]) -> List<Text> {
-  var lines = List<Text>(), open: Int? = none
+  var open: Int? = none
   for entry in entries {
-    :event(_, event) = entry else continue
-    match event {
-      :slew_began(departure) => {
-        expect open is none
-        open = departure.number
-        verb = if departure.plan.flips_now { "flip" } else { "slew" }
-        lines.push("{verb} to {departure.target}, {departure.plan.side.name}")
-      }
-      :slew_ended(number, _, ending) => {
-        expect open.take() == number
-        lines.push(if ending is :tracking { "ends tracking" } else { "ends parked" })
-      }
-      :parking => {}
-      else => lines.push(event.text())
+    if entry is :event(_, :slew_began(departure)) {
+      expect open is none
+      open = departure.number
     }
+
+    if entry is :event(_, :slew_ended(number, _, _)) { expect open.take() == number }
   }
 
   expect open is none
-  lines
+  in_short(entries)
+}
+
+fn in_short(entries: [logbook.Entry]) -> List<Text> {
+  entries.filter_map(entry => {
+    :event(_, event) = entry else return none
+    match event {
+      :slew_began(departure) => {
+        verb = if departure.plan.flips_now { "flip" } else { "slew" }
+        some("{verb} to {departure.target}, {departure.plan.side.name}")
+      }
+      :slew_ended(_, _, ending) => some("ends {ending.name}")
+      :parking => none
+      else => some(event.text())
+    }
+  })
 }
 
 pub fn report() -> List<Text> { Desk.all_jobs().map(job => job.report_line()) }

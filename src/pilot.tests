@@ -671,10 +671,10 @@ test "a slew that a break has stopped ends parked, however short the break" {
     _ = tasks.sleep(1m)
     take_break(5s)
     _ = tasks.sleep(7s)
-    expect story_so_far() == ["far stopped for a break", "the break is over"]
+    expect story_so_far() == ["slew to far, west", "far stopped for a break", "the break is over"]
     expect Logbook.latest().activity == "parking"
     wait_for("slewing to far")
-    expect story_so_far() == ["slew 1 ended: parked"]
+    expect story_so_far() == ["ends parked", "slew to far, west"]
   })
 
   expect report() == ["far: done, 0 min"]
