@@ -1,4 +1,5 @@
 // The pilot flies the test mount, with the limits checked by the model at every step.
+// Nights with an end are in night.tests, and breaks in breaks.tests.
 import random
 import sim
 import ./desk { Orders }
@@ -13,6 +14,8 @@ import ./test_mount { TestMount }
 with Mount = TestMount.new(Place.garden.site()),
   Desk = Orders.new(),
   Logbook = Pages.new(Mount.latest())
+
+// Tracking and flips
 
 test "a flip that falls due while tracking runs as a fresh slew" {
   Mount.move_to(each(Place.garden, :southern_garden, :tropics, :twisted_cables).site())
@@ -41,6 +44,34 @@ test "a target that never sets gets a flip under the pole too" {
   fly(() => {})
   expect story().filter(line => line.contains(" to ")) == ["slew to a, east", "flip to a, west"]
 }
+
+test "a track that the cables end just short of the meridian goes on after a flip" {
+  // The cables end 20 s before the meridian, and the flip takes 45 s.
+  Mount.move_to(Site {
+    ..Place.open_field.site(),
+    wrap_limit_arcsec: 324_000,
+    wrap_at_park_arcsec: 300,
+  })
+
+  queue("a", -0.5, 30.0, 5m)
+  fly(() => {})
+  expect story()[2..] == [
+    "a has reached the cable wrap limit",
+    "flip to a, east",
+    "ends tracking",
+    "a is done",
+    "parked",
+  ]
+}
+
+test "whatever the line loses or delays, a flip keeps the rules and the target is observed" {
+  set_time_limit(120s)
+  queue("a", -0.25, 60.0, 2m)
+  simulate(() => fly(poll_interval: 10s, () => {}))
+  expect story().has("a is done") and Logbook.is_clean()
+}
+
+// Refusals
 
 test "a refused target is skipped, and one that sets is left at the mask" {
   queue("hidden", 0.0, -35.0, 1m)
@@ -71,24 +102,17 @@ test "a track stops at the wrap limit when there's no other way to wind" {
   ]
 }
 
-test "a track that the cables end just short of the meridian goes on after a flip" {
-  // The cables end 20 s before the meridian, and the flip takes 45 s.
-  Mount.move_to(Site {
-    ..Place.open_field.site(),
-    wrap_limit_arcsec: 324_000,
-    wrap_at_park_arcsec: 300,
-  })
-
-  queue("a", -0.5, 30.0, 5m)
+test "a target that no path reaches is refused without a trip to park" {
+  Mount.move_to(Place.tall_tree.site())
+  queue("behind the tree", 80.0, 20.0, 10s)
+  queue("a", -90.0, 70.0, 10s)
+  queue("behind the tree", 80.0, 20.0, 10s)
   fly(() => {})
-  expect story()[2..] == [
-    "a has reached the cable wrap limit",
-    "flip to a, east",
-    "ends tracking",
-    "a is done",
-    "parked",
-  ]
+  refusal = "behind the tree refused: no path to it was found that stays above the horizon mask"
+  expect story() == [refusal, "slew to a, west", "ends tracking", "a is done", refusal, "parked"]
 }
+
+// Ways round the mask
 
 test "from behind a tree, the next target is reached by a detour" {
   // The first target tracks in behind a wide tree, and the cables don't reach the zenith.
@@ -131,6 +155,22 @@ test "after many targets behind a tree, the mount doesn't visit them all on its 
   })
 }
 
+// Cancels
+
+test "a cancel that comes before the slew has begun leaves the mount where it is" {
+  // The link opens, and the pilot takes the target. Then its next request has to be repeated.
+  queue("a", 30.0, 10.0, 1m)
+  Mount.exchange.answer_next(:ok("1 {start_time.ms()} 0,0 STILL"))
+  for _ in 0..2 { Mount.exchange.answer_next(:timed_out) }
+  fly(() => {
+    _ = tasks.sleep(100ms)
+    Desk.cancel()
+  })
+
+  expect story() == ["a canceled"]
+  expect not Mount.exchange.calls.any(call => call.args.line.contains("SLEW"))
+}
+
 test "a cancel at any moment parks the mount, and holds the queue" (seconds: Seconds) {
   queue("behind the tree", 80.0, 20.0, 10s)
   queue("across the pier", -10.0, 10.0, 10m)
@@ -163,6 +203,20 @@ test "a cancel stops a slew without waiting for the next poll, and resume goes o
     "parked",
   ]
 }
+
+test "whatever the line loses or delays, a cancel ends parked" {
+  set_time_limit(120s)
+  queue("behind the tree", 80.0, 20.0, 1h)
+  queue("never", 10.0, 60.0, 1m)
+  simulate(() => fly(poll_interval: 10s, () => {
+    _ = tasks.sleep(1s * Sim.below(60))
+    Desk.cancel()
+  }))
+
+  expect not story().any(line => line.contains("never"))
+}
+
+// A mount that misbehaves
 
 test "a mount that stalls or strays is parked, and the queue is held" {
   (swing, fault) = each((0, "stalled"), (900, "left its planned path"))
@@ -252,24 +306,7 @@ test "a target that's missed three times in a row is dropped, and the queue goes
   expect Event.gave_up("a").is_setback()
 }
 
-test "whatever the line loses or delays, a flip keeps the rules and the target is observed" {
-  set_time_limit(120s)
-  queue("a", -0.25, 60.0, 2m)
-  simulate(() => fly(poll_interval: 10s, () => {}))
-  expect story().has("a is done") and Logbook.is_clean()
-}
-
-test "whatever the line loses or delays, a cancel ends parked" {
-  set_time_limit(120s)
-  queue("behind the tree", 80.0, 20.0, 1h)
-  queue("never", 10.0, 60.0, 1m)
-  simulate(() => fly(poll_interval: 10s, () => {
-    _ = tasks.sleep(1s * Sim.below(60))
-    Desk.cancel()
-  }))
-
-  expect not story().any(line => line.contains("never"))
-}
+// Generated nights
 
 test "any night keeps the rules" (place: Place, drawn: Steps) {
   set_time_limit(120s)
@@ -299,28 +336,4 @@ test "at any site, a night keeps the rules, and a cancel parks and stays parked"
   })
 
   expect not story().any(line => line.contains("aborted") or line.contains("not parked"))
-}
-
-test "a cancel that comes before the slew has begun leaves the mount where it is" {
-  // The link opens, and the pilot takes the target. Then its next request has to be repeated.
-  queue("a", 30.0, 10.0, 1m)
-  Mount.exchange.answer_next(:ok("1 {start_time.ms()} 0,0 STILL"))
-  for _ in 0..2 { Mount.exchange.answer_next(:timed_out) }
-  fly(() => {
-    _ = tasks.sleep(100ms)
-    Desk.cancel()
-  })
-
-  expect story() == ["a canceled"]
-  expect not Mount.exchange.calls.any(call => call.args.line.contains("SLEW"))
-}
-
-test "a target that no path reaches is refused without a trip to park" {
-  Mount.move_to(Place.tall_tree.site())
-  queue("behind the tree", 80.0, 20.0, 10s)
-  queue("a", -90.0, 70.0, 10s)
-  queue("behind the tree", 80.0, 20.0, 10s)
-  fly(() => {})
-  refusal = "behind the tree refused: no path to it was found that stays above the horizon mask"
-  expect story() == [refusal, "slew to a, west", "ends tracking", "a is done", refusal, "parked"]
 }
