@@ -29,7 +29,7 @@ test "a break parks a mount that's slewing, tracking or flipping, and costs the 
     had = Desk.all_jobs()[0].had
     _ = tasks.sleep(299s)
     expect is_parked(Mount.site, Mount.latest())
-    expect Desk.waiting().map(job => job.time_left()) == [10m - had, 1m]
+    expect Desk.queued_jobs().map(job => job.time_left()) == [10m - had, 1m]
   })
 
   expect_only_parking(Stretch { from: start_time + pause, to: start_time + pause + 5m })
@@ -104,14 +104,14 @@ test "a target that a break stops in a flip is owed what it was at the meridian"
   })
 
   entries = Logbook.take_unshown()
-  expect Desk.waiting().map(job => job.time_left()) == [110s - time_by_log(entries, "a").0]
+  expect Desk.queued_jobs().map(job => job.time_left()) == [110s - time_by_log(entries, "a").0]
   expect tell(entries)[3..] == ["flip to a, east", "a stopped for a break", "ends parked"]
   expect report() == ["a: unfinished, 1 min"]
 }
 
 test "a target whose time has just run out when a break comes is done" {
   queue("a", -0.5, 30.0, 110s)
-  _ = Desk.next_target(0)
+  _ = Desk.begin_visit(0)
   Desk.credit(110s)
   take_break(2h)
   expect story() == ["a stopped for a break", "a is done"] and report() == ["a: done, 1 min"]
@@ -144,7 +144,7 @@ test "a break doesn't bring back a target that has been stopped, while its slew 
     _ = perform(steps)
     wait_for("parking")
     take_break(1s)
-    expect Desk.count() == 0
+    expect Desk.queue_size() == 0
   })
 
   expect report() == ["far: {outcome}, 0 min"]

@@ -18,7 +18,7 @@ pub fn understand(line: [u8]) -> Command? {
 pub fn obey(site: Site, take command: Command) {
   match take command {
     :add(target) => {
-      Logbook.answer("queued {target.name}{pause_note(Desk.is_held())}")
+      Logbook.answer("queued {target.name}{pause_note(Desk.is_paused())}")
       Desk.add(target)
     }
     :drop(name) => if Desk.drop(name) > 0 {
@@ -52,7 +52,7 @@ fn take_break(length: Duration) {
   }
 
   recalled = Desk.take_break(length)
-  Logbook.answer("taking a break for {length_text(length)}{pause_note(Desk.is_held())}")
+  Logbook.answer("taking a break for {length_text(length)}{pause_note(Desk.is_paused())}")
   job = recalled else return
   Logbook.record(:aborting(job.target.name, :interrupted(:take_break)))
   if job.outcome() == :done { Logbook.record(:observed(job.target.name)) }
@@ -63,7 +63,7 @@ fn length_text(length: Duration) -> Text {
 }
 
 fn list_queue() {
-  jobs = Desk.waiting()
+  jobs = Desk.queued_jobs()
   if jobs.is_empty() { Logbook.answer("the queue is empty") }
   for index, job in jobs {
     Logbook.answer("{index + 1}. {job.target.name} for {length_text(job.time_left())}")
@@ -75,7 +75,7 @@ pub fn sign_off() {
   claim Logbook.report.calls.size == if Desk.night_end returned some(_) { 1 } else { 0 }
   claim before Logbook.report(jobs) { last Desk.all_jobs returned added and jobs == added }
 
-  left = Desk.count()
+  left = Desk.queue_size()
   if Desk.night_end() is not none {
     Logbook.report(Desk.all_jobs())
   } else if left > 0 {

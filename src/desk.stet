@@ -12,7 +12,7 @@ type Holder = nobody | target(number: Size) | recalled
 pub type Interruption = cancel | quit | take_break
 
 // Only the mount knows the time, so a break doesn't get its end until the mount's next report.
-type Break = asked(length: Duration) | until(end: Moment)
+type Break = asked(length: Duration) | ends_at(Moment)
 
 // `jobs` has every target that was added. Those that are queued are the queue, and `head` is the
 // first of them, if there are any.
@@ -27,7 +27,7 @@ pub type Orders {
   is_paused: Bool = false,
   current_break: Break? = none,
   closing: Closing = :not_yet,
-  until: Moment?,
+  night_end: Moment?,
 }
   claim every number, job in @jobs { job.number == number }
   claim @head <= @jobs.size and every number in 0..@head { not @jobs[number].is_queued() }
@@ -62,13 +62,13 @@ pub shared port Desk = Orders {
   resume,
   finish,
   quit,
-  waiting,
+  queued_jobs,
   all_jobs,
-  count,
-  is_held,
+  queue_size,
+  is_paused,
   night_end,
   peek,
-  next_target,
+  begin_visit,
   credit,
   time_left,
   end_visit,
@@ -78,13 +78,12 @@ pub shared port Desk = Orders {
   interruption,
   note_parked,
   is_over,
-  has_work,
   has_newcomer,
 }
 
 pub const changed = tasks.Notify.new()
 
-pub fn Orders.new(until: Moment? = none) -> Orders { Orders { until } }
+pub fn Orders.new(night_end: Moment? = none) -> Orders { Orders { night_end } }
 
 // Each reason to hold the mount is compared, so that a break can't cover for a cancel that's lost.
 spec fn is_held_alike(a: Orders, b: Orders) -> Bool {
@@ -102,14 +101,14 @@ fn Orders.add(edit self, take target: Target) {
   changed.wake_all()
 }
 
-// Returns how many waiting targets had this name.
+// Returns how many queued targets had this name.
 fn Orders.drop(edit self, name: Str) -> Int {
   claim is_held_alike(self, old self)
 
   var dropped = 0
   for edit job in @jobs[@head..] {
     if job.is_queued() and job.target.name == name {
-      job.leave_queue(:dropped)
+      job.give_up(:dropped)
       dropped += 1
     }
   }
@@ -173,8 +172,8 @@ fn Orders.note_time(edit self, now: Moment) -> Bool {
   claim match old @current_break {
     none => not result
     some(:asked(length)) =>
-      result == (now + length <= now) and (result or @current_break == :until(now + length))
-    some(:until(end)) => result == (now >= end) and (result or @current_break == :until(end))
+      result == (now + length <= now) and (result or @current_break == :ends_at(now + length))
+    some(:ends_at(end)) => result == (now >= end) and (result or @current_break == :ends_at(end))
   }
 
   claim @is_on_break() == ((old self).is_on_break() and not result)
@@ -182,8 +181,8 @@ fn Orders.note_time(edit self, now: Moment) -> Bool {
   // The end of a break undoes no cancel, or anything else.
   claim identical(self, Orders { ..old self, current_break: @current_break })
 
-  if @current_break is some(:asked(length)) { @current_break = :until(now + length) }
-  is_up = @current_break is some(:until(end)) and now >= end
+  if @current_break is some(:asked(length)) { @current_break = :ends_at(now + length) }
+  is_up = @current_break is some(:ends_at(end)) and now >= end
   if is_up { @current_break = none }
   is_up
 }
@@ -212,46 +211,48 @@ fn Orders.quit(edit self) {
   changed.wake_all()
 }
 
-fn Orders.waiting(self) -> List<Job> { @jobs[@head..].filter(job => job.is_queued()) }
+fn Orders.queued_jobs(self) -> List<Job> { @jobs[@head..].filter(job => job.is_queued()) }
 
 fn Orders.all_jobs(self) -> List<Job> { @jobs }
 
-fn Orders.count(self) -> Size { @jobs[@head..].count(job => job.is_queued()) }
+fn Orders.queue_size(self) -> Size { @jobs[@head..].count(job => job.is_queued()) }
 
-fn Orders.is_held(self) -> Bool { @is_paused }
+fn Orders.is_paused(self) -> Bool { @is_paused }
 
-fn Orders.night_end(self) -> Moment? { @until }
+fn Orders.night_end(self) -> Moment? { @night_end }
 
 fn Orders.is_on_break(self) -> Bool { @current_break is not none }
 
 fn Orders.is_recalled(self) -> Bool { @holder == :recalled }
 
-// If there are several, this is the one that stopped the mount's target. A break recalls none after
-// a cancel or a quit, and no cancel is pending after a quit, so that's the one that came first.
-fn Orders.interruption(self) -> Interruption? {
-  if @is_recalled() { return :take_break }
-  if @is_cancel_pending { return :cancel }
-  if @closing == :at_once { return :quit }
-  if @is_on_break() { :take_break } else { none }
-}
-
 fn Orders.must_park(self) -> Bool {
   claim if @current_break is not none { result }
 
-  @interruption() is not none
+  @is_cancel_pending or @closing == :at_once or @is_on_break() or @is_recalled()
 }
 
-// The first queued target whose number is `from` or more, unless the queue is held.
+// Why the mount must park, if it must. Of several causes, this is the one that stopped its target,
+// since a break recalls none after a cancel or a quit, and no cancel becomes pending after a quit.
+fn Orders.interruption(self) -> Interruption? {
+  claim (result is not none) == @must_park()
+
+  if not @must_park() { return none }
+  if @is_recalled() { return :take_break }
+  if @is_cancel_pending { return :cancel }
+  if @closing == :at_once { :quit } else { :take_break }
+}
+
+// The first queued target whose number is `from` or more, unless the queue is paused or the mount
+// must park.
 fn Orders.peek(self, from: Size) -> Job? {
   claim if @is_paused or @must_park() { result is none }
 
-  if @is_paused or @is_cancel_pending or @closing == :at_once { return none }
-  if @is_on_break() or @holder == :recalled { return none }
+  if @is_paused or @must_park() { return none }
   @jobs.get(first_queued(@jobs, max(from, @head)))
 }
 
-// Takes that target out of the queue, and gives it the mount.
-fn Orders.next_target(edit self, from: Size = 0) -> Job? {
+// Takes the target that `peek` finds out of the queue, and gives it the mount.
+fn Orders.begin_visit(edit self, from: Size = 0) -> Job? {
   claim if old @is_paused or (old self).must_park() {
     result is none
   } else {
@@ -262,7 +263,8 @@ fn Orders.next_target(edit self, from: Size = 0) -> Job? {
   claim is_held_alike(self, old self)
 
   number = (try @peek(from)).number
-  @give_up(number, :unfinished)
+  @jobs[number].take_from_queue()
+  @head = first_queued(@jobs, @head)
   @holder = :target(number)
   @jobs[number]
 }
@@ -309,7 +311,7 @@ fn Orders.keep_waiting(edit self, number: Size, in_view: Moment) {
 fn Orders.give_up(edit self, number: Size, outcome: NotDone) {
   claim is_held_alike(self, old self)
 
-  @jobs[number].leave_queue(outcome)
+  @jobs[number].give_up(outcome)
   @head = first_queued(@jobs, @head)
 }
 
@@ -324,7 +326,7 @@ fn Orders.has_work(self) -> Bool { not @is_paused and @head < @jobs.size }
 
 // Whether there's a target that the pilot has yet to look at.
 fn Orders.has_newcomer(self) -> Bool {
-  @has_work() and not @is_on_break() and @jobs[@head..].any(job => job.stage == :queued)
+  @has_work() and not @is_on_break() and @jobs[@head..].any(job => job.stage == :ready)
 }
 
 fn Orders.is_over(self) -> Bool {

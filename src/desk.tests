@@ -11,9 +11,9 @@ fn orders_for(names: [Str]) -> Orders {
 test "targets come out in the order that they were queued, without those that were dropped" {
   var orders = orders_for(["a", "b", "c", "b"])
   expect orders.drop("b") == 2
-  expect orders.next_target()?.target.name == "a"
-  expect orders.next_target()?.target.name == "c"
-  expect orders.next_target() is none
+  expect orders.begin_visit()?.target.name == "a"
+  expect orders.begin_visit()?.target.name == "c"
+  expect orders.begin_visit() is none
 }
 
 test "after a cancel, the queue waits both for the mount to park and for a resume" {
@@ -21,10 +21,10 @@ test "after a cancel, the queue waits both for the mount to park and for a resum
   orders.cancel()
   resumes_first = each(true, false)
   if resumes_first { orders.resume() } else { orders.note_parked() }
-  expect orders.next_target() is none
+  expect orders.begin_visit() is none
 
   if resumes_first { orders.note_parked() } else { orders.resume() }
-  expect orders.next_target()?.target.name == "a"
+  expect orders.begin_visit()?.target.name == "a"
 }
 
 test "finish waits for the queue, and quit doesn't" {
@@ -34,16 +34,16 @@ test "finish waits for the queue, and quit doesn't" {
 
   orders.quit()
   orders.finish()
-  expect orders.is_over() and orders.next_target() is none
+  expect orders.is_over() and orders.begin_visit() is none
 }
 
 test "a target that comes back has its old place, and the time that it has left" {
   var orders = orders_for(["a", "b", "c"])
-  expect orders.next_target(1)?.target.name == "b"
+  expect orders.begin_visit(1)?.target.name == "b"
   orders.credit(20s)
-  expect orders.next_target()?.target.name == "a"
+  expect orders.begin_visit()?.target.name == "a"
   orders.keep_waiting(1, Moment.epoch())
-  expect orders.waiting().map(job => (job.number, job.time_left())) == [(1, 40s), (2, 1m)]
+  expect orders.queued_jobs().map(job => (job.number, job.time_left())) == [(1, 40s), (2, 1m)]
 
   orders.finish()
   expect orders.drop("c") == 1 and not orders.has_newcomer() and not orders.is_over()
@@ -51,12 +51,12 @@ test "a target that comes back has its old place, and the time that it has left"
 }
 
 fn time_left_in_queue(orders: Orders) -> List<(Int, Duration)> {
-  orders.waiting().map(job => (Int(job.number), job.time_left()))
+  orders.queued_jobs().map(job => (Int(job.number), job.time_left()))
 }
 
 test "a break returns the target to its place at once, and holds the queue until its time is up" {
   var orders = orders_for(["a", "b", "c"])
-  _ = orders.next_target(1)
+  _ = orders.begin_visit(1)
   orders.credit(20s)
   expect orders.take_break(5m)?.target.name == "b"
   orders.credit(10s)
@@ -65,9 +65,9 @@ test "a break returns the target to its place at once, and holds the queue until
   expect orders.end_visit()
   orders.note_parked()
   expect not orders.note_time(start_time) and not orders.note_time(start_time + 299s)
-  expect orders.next_target() is none and not orders.has_newcomer()
+  expect orders.begin_visit() is none and not orders.has_newcomer()
   expect orders.note_time(start_time + 5m) and not orders.note_time(start_time + 6m)
-  expect orders.next_target()?.target.name == "a"
+  expect orders.begin_visit()?.target.name == "a"
 }
 
 test "a second break replaces the first, whether it's shorter or longer" {
@@ -83,14 +83,14 @@ test "a second break replaces the first, whether it's shorter or longer" {
 
 test "after a break and a quick resume, the pilot still has to leave its target" {
   var orders = orders_for(["a"])
-  _ = orders.next_target()
+  _ = orders.begin_visit()
   _ = orders.take_break(5m)
   orders.resume()
   orders.credit(10s)
   expect orders.must_park() and time_left_in_queue(orders) == [(0, 1m)]
 
   expect orders.end_visit()
-  expect orders.next_target()?.target.name == "a"
+  expect orders.begin_visit()?.target.name == "a"
 }
 
 test "the end of a break doesn't undo a cancel that came before it or during it" {
@@ -101,17 +101,17 @@ test "the end of a break doesn't undo a cancel that came before it or during it"
   if not cancels_first { orders.cancel() }
   orders.note_parked()
   expect not orders.note_time(start_time) and orders.note_time(start_time + 1m)
-  expect orders.next_target() is none
+  expect orders.begin_visit() is none
 
   orders.resume()
-  expect orders.next_target()?.target.name == "a"
+  expect orders.begin_visit()?.target.name == "a"
 }
 
 test "a target that has had all its time when a break comes is done" {
   var orders = orders_for(["a"])
-  _ = orders.next_target()
+  _ = orders.begin_visit()
   orders.credit(1m)
-  expect orders.take_break(5m)?.outcome() == :done and orders.count() == 0
+  expect orders.take_break(5m)?.outcome() == :done and orders.queue_size() == 0
 }
 
 test "finish waits out a break only while a target is queued" {

@@ -3,9 +3,10 @@ import ./sky { Coordinates }
 
 pub data Target { name: Text, coordinates: Coordinates, duration: Duration }
 
-// A target that's `waiting` has been refused, but the mask doesn't hide it at `in_view`. One that
-// the pilot has taken is `out(:unfinished)` until there's more to say.
-pub type Stage = queued | waiting(in_view: Moment) | out(Outcome)
+// The queue has the targets that are `ready` for the pilot to look at, and those that are
+// `waiting`. Those have been refused, but the mask doesn't hide them at `in_view`. One that's
+// `taken` has the mount.
+pub type Stage = ready | waiting(in_view: Moment) | taken | out(Outcome)
 
 // The report's words.
 pub table Outcome | is_setback: Bool {
@@ -24,14 +25,14 @@ pub type Job {
   pub readonly number: Size,
   pub readonly target: Target,
   pub readonly had: Duration = 0s,
-  pub readonly stage: Stage = :queued,
+  pub readonly stage: Stage = :ready,
 }
   claim @had == 0s or 0s < @had <= @target.duration
   claim if @stage == :out(:done) { @had >= @target.duration }
 
 pub fn Job.new(number: Size, take target: Target) -> Job { Job { number, target } }
 
-pub fn Job.is_queued(self) -> Bool { @stage is not :out(_) }
+pub fn Job.is_queued(self) -> Bool { @stage is :ready | :waiting(_) }
 
 pub fn Job.time_left(self) -> Duration { @target.duration - @had }
 
@@ -41,11 +42,13 @@ pub fn Job.credit(edit self, time: Duration) {
 
 pub fn Job.wait(edit self, in_view: Moment) { @stage = :waiting(in_view) }
 
-pub fn Job.leave_queue(edit self, outcome: NotDone) { @stage = :out(outcome) }
+pub fn Job.take_from_queue(edit self) { @stage = :taken }
+
+pub fn Job.give_up(edit self, outcome: NotDone) { @stage = :out(outcome) }
 
 // This is the only way for a job to be done.
 pub fn Job.finish_or_requeue(edit self) {
-  @stage = if @time_left() <= 0s { :out(:done) } else { :queued }
+  @stage = if @time_left() <= 0s { :out(:done) } else { :ready }
 }
 
 pub fn Job.outcome(self) -> Outcome {

@@ -67,7 +67,7 @@ fn ask(request: Request) -> Telemetry {
         and reply.number == request.number {
       Logbook.note_telemetry(reply.telemetry)
       if tries >= tries_before_warning { Logbook.record(:mount_answering) }
-      if Desk.note_time(reply.telemetry.time) { Logbook.record(:break_over(Desk.is_held())) }
+      if Desk.note_time(reply.telemetry.time) { Logbook.record(:break_over(Desk.is_paused())) }
       return reply.telemetry
     }
 

@@ -34,7 +34,7 @@ test "at the night's end the mount parks, whether it's slewing, tracking or flip
   lines = story()
   expect lines.last_items(2) == ["a stopped: the night has ended", ending]
   expect lines.has("flip to a, east") == (length == 140s)
-  expect Desk.count() == 1
+  expect Desk.queue_size() == 1
 }
 
 test "a target whose time is up just after the night's end is said to be stopped" {
@@ -150,7 +150,7 @@ test "a cancel while the mount waits only pauses the queue" {
     _ = tasks.sleep(30s)
     Desk.cancel()
     _ = tasks.sleep(10m)
-    expect story() == ["a is waiting: {below_mask}"] and Desk.count() == 1
+    expect story() == ["a is waiting: {below_mask}"] and Desk.queue_size() == 1
     Desk.resume()
   })
 

@@ -89,14 +89,14 @@ fn Pilot.take_turn(edit self) -> Bool {
 
   // With no target to go to, as after a cancel, the turn takes the mount to park and nowhere else.
   // It may be left on its way there, if a target has just been chosen for the next turn.
-  claim Desk.next_target returned some(_)
+  claim Desk.begin_visit returned some(_)
     or Pilot.note_parked called
     or (@night_end is not none and last Pilot.choose returned some(_))
   claim before Link.slew(_, _, course) {
-    Desk.next_target returned some(_) or leads_to_park(old @site, course)
+    Desk.begin_visit returned some(_) or leads_to_park(old @site, course)
   }
 
-  if @choose() is some(number) and Desk.next_target(number) is some(job) {
+  if @choose() is some(number) and Desk.begin_visit(number) is some(job) {
     @visit(job)
     return true
   }

@@ -183,7 +183,7 @@ test "a cancel at any moment parks the mount, and holds the queue" (seconds: Sec
   })
 
   expect not story().any(line => line.contains("never"))
-  expect Desk.waiting().last()?.target.name == "never"
+  expect Desk.queued_jobs().last()?.target.name == "never"
 }
 
 test "a cancel stops a slew without waiting for the next poll, and resume goes on" {
@@ -228,7 +228,7 @@ test "a mount that stalls or strays is parked, and the queue is held" {
   })
 
   expect story()[1..] == ["a aborted: the mount {fault}; the queue is paused", "ends parked"]
-  expect Desk.count() == 1 and not Logbook.is_clean()
+  expect Desk.queue_size() == 1 and not Logbook.is_clean()
 }
 
 test "a stall while tracking parks the mount, even if it stalls again on the way" {
@@ -330,9 +330,9 @@ test "at any site, a night keeps the rules, and a cancel parks and stays parked"
   fly(poll_interval: 5s, () => {
     _ = tasks.sleep(pause)
     Desk.cancel()
-    left = Desk.count()
+    left = Desk.queue_size()
     _ = tasks.sleep(5m)
-    expect is_parked(Mount.site, Mount.latest()) and Desk.count() == left
+    expect is_parked(Mount.site, Mount.latest()) and Desk.queue_size() == left
   })
 
   expect not story().any(line => line.contains("aborted") or line.contains("not parked"))

@@ -113,7 +113,7 @@ fn styled(entry: Entry) -> List<Run> {
 fn frame(site: Site, columns: Int) -> Frame {
   (rows, cursor) = Typing.take_rows(max(columns - marker.size, 1))
   var frame = Frame.new((columns, 1 + rows.size))
-  queue = if Desk.is_held() { "paused" } else { "{Desk.count()} queued" }
+  queue = if Desk.is_paused() { "paused" } else { "{Desk.queue_size()} queued" }
   frame.put(0, 0, "[{queue}] {Logbook.latest().text(site)}".pad_end(columns), Style {
     reverse: true,
   })
