@@ -1,7 +1,7 @@
 // These tests run the real main on a simulated machine.
 import unix
 import extra/tui
-import server/scenarios { CommandResult, HostProcess, run_command, start_command, wait, write_file }
+import server/scenarios { CommandResult, HostProcess, run_command, start_command, wait }
 
 const garden: [u8] = embed "../examples/garden.json"
 const tonight: [u8] = embed "../examples/tonight.txt"
@@ -9,8 +9,27 @@ const all_night: [u8] = embed "../examples/all-night.txt"
 const evening = "site.json --start 2027-01-07T20:00:00Z"
 const andromeda = "add M31 00:42:44 +41:16:09 30m"
 
-fn with_site(scene: fn()) {
-  scenarios.run(main, autostart: false, files: [("site.json", garden)], scene)
+// The text of a site's file. `latitude`, `mask` and `more` are JSON, so a test can get them wrong.
+fn site_file(
+  latitude: Str = "51.5",
+  longitude: F64 = 0.0,
+  wrap_limit: Int = 720_000,
+  wrap_at_park: Int? = none,
+  mask: Str = "10",
+  more: Str = "",
+) -> Text {
+  place = "\"latitude\": {latitude}, \"longitude\": {longitude}"
+  at_park = wrap_at_park.map(wrap => ", \"wrap_at_park_arcsec\": {wrap}") else ""
+  "\{{place}, \"wrap_limit_arcsec\": {wrap_limit}{at_park}, \"horizon\": [{mask}]{more}}"
+}
+
+// A mask with a tree of this height in the north-west.
+fn tree(height: Int) -> Text {
+  List.filled_by(36, sector => if 30 <= sector <= 32 { "{height}" } else { "10" }).join(", ")
+}
+
+fn with_site(site: [u8], scene: fn()) {
+  scenarios.run(main, autostart: false, files: [("site.json", site)], scene)
 }
 
 // The last lines of the output, without the time that an event begins with.
@@ -29,7 +48,7 @@ fn start_slewing() -> HostProcess {
 }
 
 test "the example night, with a flip and a refusal" with scenarios {
-  with_site(() => {
+  with_site(garden, () => {
     result = run_command("{evening} --speed 1000", input: tonight)
     expect result.exit_code == 1 and result.stderr == ""
     expect last_lines(result.stdout, 11).map(line => copy line.cut_text(", wrap").0) == [
@@ -49,7 +68,7 @@ test "the example night, with a flip and a refusal" with scenarios {
 }
 
 test "a cancel parks, and the queue can be changed while it's paused" with scenarios {
-  with_site(() => {
+  with_site(garden, () => {
     process = start_slewing()
     process.type_text("add Vega 18:36:56 38:47:01 5m\nadd M1 5:34 22:00 90s\ncancel\n")
     wait(30s)
@@ -68,7 +87,7 @@ test "a cancel parks, and the queue can be changed while it's paused" with scena
 }
 
 test "where input comes by lines, cancel works after Esc has been tried" with scenarios {
-  with_site(() => {
+  with_site(garden, () => {
     process = start_slewing()
     process.type_text("\u{1b}cancel\n")
     wait(30s)
@@ -77,7 +96,7 @@ test "where input comes by lines, cancel works after Esc has been tried" with sc
 }
 
 test "a signal parks the mount before it ends the program" with scenarios {
-  with_site(() => {
+  with_site(garden, () => {
     process = start_slewing()
     (signal, code) = each((unix.SignalKind.int, 130), (:term, 143), (:hup, 129))
     process.signal(signal)
@@ -87,7 +106,7 @@ test "a signal parks the mount before it ends the program" with scenarios {
 }
 
 test "lost output parks the mount before it ends the program" with scenarios {
-  with_site(() => {
+  with_site(garden, () => {
     process = start_slewing()
     process.close_output()
     process.type_text("status\n")
@@ -97,7 +116,7 @@ test "lost output parks the mount before it ends the program" with scenarios {
 }
 
 test "a bad line is reported, and the rest are obeyed" with scenarios {
-  with_site(() => {
+  with_site(garden, () => {
     expect run_command(evening, input: "\nadd M1 25:00 0:00 1m\ndrop M1\nlist") == CommandResult {
       exit_code: 1,
       stdout: "line 2: RA has to be HH:MM or HH:MM:SS, below 24:00\nM1 isn't in the queue\nthe queue is empty\n",
@@ -108,16 +127,15 @@ test "a bad line is reported, and the rest are obeyed" with scenarios {
 }
 
 test "a site that can't be used is refused" with scenarios {
-  (fields, message) = each(
-    (`"latitude": 91, "horizon": [0]`, "must be from -90 to 90 degrees"),
-    (`"latitude": "NaN", "horizon": [0]`, "latitude"),
-    (`"latitude": 50, "horizon": []`, "needs at least one altitude"),
-    (`"latitude": 50, "horizon": [0], "wrap_at_prak_arcsec": 5`, "wrap_at_prak_arcsec"),
-    (`"latitude": 50, "horizon": [0], "wrap_at_park_arcsec": 10`, "beyond wrap_limit_arcsec"),
-    (`"latitude": 50, "horizon": [60, 0]`, "the horizon mask hides it"),
+  (site, message) = each(
+    (site_file(latitude: "91"), "must be from -90 to 90 degrees"),
+    (site_file(latitude: `"NaN"`), "latitude"),
+    (site_file(mask: ""), "needs at least one altitude"),
+    (site_file(more: `, "wrap_at_prak_arcsec": 5`), "wrap_at_prak_arcsec"),
+    (site_file(wrap_limit: 9, wrap_at_park: 10), "beyond wrap_limit_arcsec"),
+    (site_file(mask: "60, 0"), "the horizon mask hides it"),
   )
-  with_site(() => {
-    write_file("site.json", "\{\"longitude\": 0, \"wrap_limit_arcsec\": 9, {fields}}")
+  with_site(site, () => {
     result = run_command(evening)
     expect result.exit_code == 2 and result.stderr.contains(message)
   })
@@ -139,7 +157,7 @@ fn start_slewing_at_terminal() -> HostProcess {
 }
 
 test "Esc cancels without Enter, and keeps what was being typed" with scenarios {
-  with_site(() => {
+  with_site(garden, () => {
     process = start_slewing_at_terminal()
     process.type_text("lst\u{1b}[D\u{1b}[Di")
     wait(1s)
@@ -156,7 +174,7 @@ test "Esc cancels without Enter, and keeps what was being typed" with scenarios 
 }
 
 test "Esc cancels while the log is scrolling" with scenarios {
-  with_site(() => {
+  with_site(garden, () => {
     process = start_command("{evening} --speed 1000", has_terminal: true)
     wait(1s)
     process.type_text("add A 0:00 80:00 20s\r".repeat(60))
@@ -168,7 +186,7 @@ test "Esc cancels while the log is scrolling" with scenarios {
 }
 
 test "Ctrl-C and SIGTERM park before they leave" with scenarios {
-  with_site(() => {
+  with_site(garden, () => {
     process = start_slewing_at_terminal()
     uses_key = each(true, false)
     if uses_key { process.type_text("\u{3}") } else { process.signal(:term) }
@@ -178,7 +196,7 @@ test "Ctrl-C and SIGTERM park before they leave" with scenarios {
 }
 
 test "after Ctrl-D the queue goes on, and Esc still cancels" with scenarios {
-  with_site(() => {
+  with_site(garden, () => {
     process = start_slewing_at_terminal()
     process.type_text("\u{4}")
     expect process.wait_for_exit(1m) is none
@@ -191,7 +209,7 @@ test "after Ctrl-D the queue goes on, and Esc still cancels" with scenarios {
 }
 
 test "resume, finish and quit" with scenarios {
-  with_site(() => {
+  with_site(garden, () => {
     process = start_command(evening)
     process.type_text("help\ncancel\n{andromeda}\n")
     wait(1m)
@@ -209,13 +227,8 @@ test "resume, finish and quit" with scenarios {
 }
 
 test "a target that only a detour reaches is observed, and the mount gets back" with scenarios {
-  with_site(() => {
-    mask = List.filled_by(36, sector => if 30 <= sector <= 32 { "55" } else { "10" }).join(", ")
-    cables = `"wrap_limit_arcsec": 648000, "wrap_at_park_arcsec": -400000`
-    write_file(
-      "site.json",
-      "\{\"latitude\": 32, \"longitude\": 0, {cables}, \"horizon\": [{mask}]}",
-    )
+  site = site_file(latitude: "32", wrap_limit: 648_000, wrap_at_park: -400_000, mask: tree(55))
+  with_site(site, () => {
     result = run_command("{evening} --speed 100", input: "add T 00:28 +02:00 1m\n")
     expect result.exit_code == 0
     expect last_lines(result.stdout, 4)
@@ -224,7 +237,7 @@ test "a target that only a detour reaches is observed, and the mount gets back" 
 }
 
 test "--quiet leaves out the timed log, and nothing else" with scenarios {
-  with_site(() => {
+  with_site(garden, () => {
     expect run_command("{evening} --quiet", input: "add Canopus 06:24 -52:42 1m\n")
       == CommandResult { exit_code: 1, stdout: "queued Canopus\n" }
 
@@ -245,7 +258,7 @@ test "--quiet leaves out the timed log, and nothing else" with scenarios {
 }
 
 test "--until has to be after the start, by 24 hours at most" with scenarios {
-  with_site(() => {
+  with_site(garden, () => {
     until = each("2027-01-07T19:00:00Z", "2027-01-07T20:00:00Z", "2027-01-08T20:00:01Z", "dawn")
     result = run_command("{evening} --until {until}")
     expect result.exit_code == 2 and result.stdout == "" and result.stderr.contains("--until")
@@ -254,7 +267,7 @@ test "--until has to be after the start, by 24 hours at most" with scenarios {
 }
 
 test "at the night's end the program leaves, though it's paused and input is open" with scenarios {
-  with_site(() => {
+  with_site(garden, () => {
     process =
       start_command("{evening} --until 2027-01-07T20:02:00Z", has_terminal: each(true, false))
     process.type_text("cancel\n")
@@ -263,24 +276,13 @@ test "at the night's end the program leaves, though it's paused and input is ope
   })
 }
 
-fn write_site(wrap_limit: Int, mask: Str) {
-  limits = "\"wrap_limit_arcsec\": {wrap_limit}, \"horizon\": [{mask}]"
-  write_file("site.json", "\{\"latitude\": 51.5, \"longitude\": 0, {limits}}")
-}
-
-// Runs a night on 2027-01-07 from 20:00, at a site with these cables and this mask.
-fn run_night(
-  options: Str,
-  input: Str,
-  wrap_limit: Int = 720_000,
-  mask: Str = "10",
-) -> CommandResult {
-  write_site(wrap_limit, mask)
+// Runs a night from 20:00 on 2027-01-07, without the timed log.
+fn run_night(options: Str, input: Str) -> CommandResult {
   run_command("{evening} --quiet {options}", input: input)
 }
 
 test "the report has a target that never rises, and one that sets" with scenarios {
-  with_site(() => {
+  with_site(site_file(), () => {
     input = "add Canopus 06:23:57 -52:41:44 10m\nadd Setting 22:18:10 +00:00 10m\n"
     expect run_night("--until 2027-01-08T06:00:00Z --speed 60", input) == CommandResult {
       exit_code: 1,
@@ -290,7 +292,7 @@ test "the report has a target that never rises, and one that sets" with scenario
 }
 
 test "the report has a target that was dropped, and one left in a paused queue" with scenarios {
-  with_site(() => {
+  with_site(site_file(), () => {
     input = "cancel\nadd A 03:00 +10:00 2m\nadd B 03:00 +10:00 90s\ndrop A\nlist\n"
     result = run_night("--until 2027-01-08T20:00:00Z --speed 1", input)
     expect result.exit_code == 1
@@ -309,7 +311,7 @@ test "the report has a target that was dropped, and one left in a paused queue" 
 const until_ten = "{evening} --until 2027-01-07T22:00:00Z"
 
 test "done, canceled and dropped are no failure, but a line that's refused is" with scenarios {
-  with_site(() => {
+  with_site(garden, () => {
     (line, code) = each(("", 0), ("hello", 1))
     process = start_command("{until_ten} --quiet")
     process.type_text("add A 3:00 50:00 90s\nadd A 3:00 50:00 1h\nadd B 3:00 50:00 1h\n{line}\n")
@@ -323,7 +325,7 @@ test "done, canceled and dropped are no failure, but a line that's refused is" w
 }
 
 test "the report is shown after a signal, also at a terminal" with scenarios {
-  with_site(() => {
+  with_site(garden, () => {
     has_terminal = each(true, false)
     process = start_command(until_ten, has_terminal: has_terminal)
     wait(1s)
@@ -337,7 +339,7 @@ test "the report is shown after a signal, also at a terminal" with scenarios {
 }
 
 test "a target that hasn't risen is waited for, if the night is long enough" with scenarios {
-  with_site(() => {
+  with_site(site_file(), () => {
     rising = "add Rising 08:07 +00:00 2m\nadd Up 05:00 +30:00"
     queued = "queued Rising\nqueued Up\n"
     expect run_night("--until 2027-01-07T20:20:00Z --speed 200", "{rising} 90s\n")
@@ -354,26 +356,34 @@ const mast = List.filled_by(360, azimuth => if azimuth == 120 { "30" } else { "1
 const behind_the_mast = "add Behind the mast 06:48 +00:00 6m\n"
 
 test "a target that's cut short and done later is no failure" with scenarios {
-  with_site(() => {
-    options = "--until 2027-01-07T20:16:30Z --speed 200"
-    expect run_night(options, behind_the_mast, mask: mast)
-      == CommandResult { stdout: "queued Behind the mast\nBehind the mast: done, 6 min\n" }
-    expect run_night(options, "add Crossing 03:16 +30:00 5m\n", wrap_limit: 320_400)
-      == CommandResult { stdout: "queued Crossing\nCrossing: done, 5 min\n" }
+  (site, input, output) = each(
+    (
+      site_file(mask: mast),
+      behind_the_mast,
+      "queued Behind the mast\nBehind the mast: done, 6 min\n",
+    ),
+    (
+      site_file(wrap_limit: 320_400),
+      "add Crossing 03:16 +30:00 5m\n",
+      "queued Crossing\nCrossing: done, 5 min\n",
+    ),
+  )
+  with_site(site, () => {
+    expect run_night("--until 2027-01-07T20:16:30Z --speed 200", input)
+      == CommandResult { stdout: output }
   })
 }
 
 test "a target that waits for the cables until the end is unfinished" with scenarios {
-  with_site(() => {
+  with_site(site_file(wrap_limit: 320_400), () => {
     options = "--until 2027-01-07T20:04:00Z --speed 100"
-    expect run_night(options, "add Overhead 03:10 +30:00 1m\n", wrap_limit: 320_400)
+    expect run_night(options, "add Overhead 03:10 +30:00 1m\n")
       == CommandResult { exit_code: 1, stdout: "queued Overhead\nOverhead: unfinished, 0 min\n" }
   })
 }
 
 test "list shows the time that a waiting target has left, and drop removes it" with scenarios {
-  with_site(() => {
-    write_site(720_000, mast)
+  with_site(site_file(mask: mast), () => {
     process = start_command("{until_ten} --quiet")
     process.type_text("{behind_the_mast}add Rising 08:20 +00:00 1.2s\nfinish\n")
     wait(7m)
@@ -391,7 +401,7 @@ test "list shows the time that a waiting target has left, and drop removes it" w
 }
 
 test "the example of a whole night observes all four targets" with scenarios {
-  with_site(() => {
+  with_site(garden, () => {
     night = "--start 2027-01-07T18:00:00Z --until 2027-01-08T07:00:00Z"
     result = run_command("site.json {night} --speed 3600", input: all_night)
     expect result.exit_code == 0
@@ -403,7 +413,7 @@ test "the example of a whole night observes all four targets" with scenarios {
 const up = "add Up 05:00 +30:00"
 
 test "a break holds the queue for its time, and the mount then goes on" with scenarios {
-  with_site(() => {
+  with_site(site_file(), () => {
     expect run_night("--until 2027-01-07T20:13:00Z --speed 150", "break 5m\n{up} 20m\n")
       == CommandResult {
         exit_code: 1,
@@ -416,7 +426,7 @@ test "a break holds the queue for its time, and the mount then goes on" with sce
 }
 
 test "a target that's stopped for a break keeps its place" with scenarios {
-  with_site(() => {
+  with_site(site_file(), () => {
     input = "{up} 3m\nadd Next 04:00 +40:00 20m\nbreak 5m\n"
     result = run_night("--until 2027-01-07T20:11:10Z --speed 150", input)
     expect result.exit_code == 1
@@ -431,7 +441,7 @@ test "a target that's stopped for a break keeps its place" with scenarios {
 }
 
 test "resume ends a break, and a second break replaces it" with scenarios {
-  with_site(() => {
+  with_site(site_file(), () => {
     expect run_night("--until 2027-01-07T20:05:00Z --speed 100", "break 3m\n{up} 20m\nresume\n")
       == CommandResult {
         exit_code: 1,
@@ -445,8 +455,7 @@ test "resume ends a break, and a second break replaces it" with scenarios {
 }
 
 test "the queue can be changed in a break, which isn't waited out for nothing" with scenarios {
-  with_site(() => {
-    write_site(720_000, "10")
+  with_site(site_file(), () => {
     process = start_command("{evening} --quiet --until 2027-01-08T06:00:00Z --speed 1")
     process.type_text("break 1h\n{up} 90s\nlist\ndrop Up\n")
     process.close_input()
@@ -462,7 +471,7 @@ test "the queue can be changed in a break, which isn't waited out for nothing" w
 }
 
 test "a break is refused for a bad TIME, or else for want of --until" with scenarios {
-  with_site(() => {
+  with_site(site_file(), () => {
     bad_time = "TIME has to be a length of time, such as 90s, 30m or 1h30m"
     complaints = "line 1: {bad_time}\nline 2: {bad_time}\nline 3: {bad_time}\n"
     input = "break\nbreak 0s\nbreak soon\n{up} 20m\n"
@@ -476,7 +485,7 @@ test "a break is refused for a bad TIME, or else for want of --until" with scena
 }
 
 test "help lists break, and its answer is rounded as list's is" with scenarios {
-  with_site(() => {
+  with_site(garden, () => {
     (length, shown) = each(("1.2s", "2s"), ("1us", "1s"), ("30000y", "262800000h0m0s"))
     lines = run_command("{until_ten} --quiet", input: "help\nbreak {length}\n").stdout.lines()
     expect lines.any(line => line.starts_with("break TIME  "))
@@ -485,7 +494,7 @@ test "help lists break, and its answer is rounded as list's is" with scenarios {
 }
 
 test "the target is in the queue for the very next line, also at a terminal" with scenarios {
-  with_site(() => {
+  with_site(garden, () => {
     has_terminal = each(true, false)
     (pause, left) = each((5s, "30m0s"), (200s, "27m"))
     process = start_command(until_ten, has_terminal: has_terminal)
@@ -501,11 +510,9 @@ test "the target is in the queue for the very next line, also at a terminal" wit
 }
 
 test "a flip, and the wait for a target to cross, count for nothing" with scenarios {
-  with_site(() => {
-    cables = `"wrap_limit_arcsec": 330000, "wrap_at_park_arcsec": 10000`
-    write_file("site.json", "\{\"latitude\": 51.5, \"longitude\": 0, {cables}, \"horizon\": [10]}")
-    options = "{evening} --quiet --until 2027-01-07T20:07:25Z --speed 100"
-    expect run_command(options, input: "add A 03:14 +30:00 5m\n")
+  with_site(site_file(wrap_limit: 330_000, wrap_at_park: 10_000), () => {
+    options = "--until 2027-01-07T20:07:25Z --speed 100"
+    expect run_night(options, "add A 03:14 +30:00 5m\n")
       == CommandResult { exit_code: 1, stdout: "queued A\nA: unfinished, 2 min\n" }
   })
 }
@@ -522,7 +529,7 @@ test "the report only counts tracking" with scenarios {
     ("23:00:00", 200, "add A 03:12 -28:18 90m\n", "queued A\nA: hidden, 14 min\n"),
     ("20:03:45", 60, "add A 03:11:43 -28:00 3m\n", "queued A\nA: unfinished, 2 min\n"),
   )
-  with_site(() => {
+  with_site(site_file(), () => {
     expect run_night("--until 2027-01-07T{until}Z --speed {speed}", input)
       == CommandResult { exit_code: 1, stdout: output }
   })
@@ -532,7 +539,6 @@ const until_eleven = "--until 2027-01-07T23:00:00Z"
 
 // Suspends the program once its log has `cue`, while the mount's clock runs on at 600 times.
 fn run_suspended(options: Str, line: Str, cue: Str, pause: Duration) -> HostProcess {
-  write_site(720_000, "10")
   process = start_command("{evening} --speed 600 {options}".trim())
   process.type_text("{line}\n")
   process.close_input()
@@ -545,7 +551,7 @@ fn run_suspended(options: Str, line: Str, cue: Str, pause: Duration) -> HostProc
 }
 
 test "time that the mount stands at the meridian in a suspended run isn't counted" with scenarios {
-  with_site(() => {
+  with_site(site_file(), () => {
     process = run_suspended(each(until_eleven, ""), "add A 03:19 +30:00 60m", "tracking A", 5.5s)
     expect process.exit_code() == 0
 
@@ -557,24 +563,19 @@ test "time that the mount stands at the meridian in a suspended run isn't counte
 }
 
 test "a target that set after its flip, in a suspended run, is hidden" with scenarios {
-  with_site(() => {
+  with_site(site_file(), () => {
     process = run_suspended(until_eleven, "add A 03:19 -28:00 90m", "flip now", 9s)
     expect last_lines(process.stdout(), 1) == ["A: hidden, 9 min"] and process.exit_code() == 1
   })
 }
 
 test "without --until, a target that set in a suspended run has reached the mask" with scenarios {
-  with_site(() => {
+  with_site(site_file(), () => {
     process = run_suspended("", "add A 22:30 +00:00 60m", "tracking A", 6.5s)
     expect last_lines(process.stdout(), 3)
       == ["A has reached the horizon mask", "parking", "parked"]
     expect process.exit_code() == 1
   })
-}
-
-fn write_site_at_30_north(wrap_limit: Int) {
-  limits = "\"wrap_limit_arcsec\": {wrap_limit}, \"horizon\": [10]"
-  write_file("site.json", "\{\"latitude\": 30, \"longitude\": 0, {limits}}")
 }
 
 // The wrap that each slew in the log goes to, in degrees.
@@ -586,8 +587,7 @@ fn wraps_reached(output: Str) -> List<Int> {
 }
 
 test "the mount turns the shorter way, though the longer takes no more time" with scenarios {
-  with_site(() => {
-    write_site_at_30_north(1_296_000)
+  with_site(site_file(latitude: "30", wrap_limit: 1_296_000), () => {
     result =
       run_command("{evening} --speed 100", input: "add A 02:30 -15:00 1m\nadd B 04:00 -15:00 1m\n")
     expect result.exit_code == 0 and wraps_reached(result.stdout) == [-80, 77]
@@ -595,8 +595,7 @@ test "the mount turns the shorter way, though the longer takes no more time" wit
 }
 
 test "going back and forth doesn't wind up long cables" with scenarios {
-  with_site(() => {
-    write_site_at_30_north(1_000_000_000)
+  with_site(site_file(latitude: "30", wrap_limit: 1_000_000_000), () => {
     pair = "add Sculptor 00:47:33 -25:17:18 1s\nadd M79 05:24:11 -24:31:27 1s\n"
     result =
       run_command("site.json --start 2027-01-07T20:10:00Z --speed 100", input: pair.repeat(12))
@@ -608,7 +607,7 @@ test "going back and forth doesn't wind up long cables" with scenarios {
 const paused = "the queue is paused until you resume"
 
 test "the answer to a break says if the queue is paused" with scenarios {
-  with_site(() => {
+  with_site(site_file(), () => {
     result = run_night("{until_eleven} --speed 1", "cancel\n{up} 20m\nbreak 2m\n")
     expect result.exit_code == 1
       and result.stdout.lines() == [
@@ -639,7 +638,7 @@ test "the log says if the queue is paused when a break is over" with scenarios {
     ("break 2m\ncancel\n", "the break is over; {paused}"),
     ("cancel\nresume\nbreak 2m\n", "the break is over"),
   )
-  with_site(() => {
+  with_site(garden, () => {
     process = start_command(until_ten)
     process.type_text(input)
     wait(3m)
@@ -648,7 +647,7 @@ test "the log says if the queue is paused when a break is over" with scenarios {
 }
 
 test "Alt-Backspace cancels, as Esc does" with scenarios {
-  with_site(() => {
+  with_site(garden, () => {
     process = start_slewing_at_terminal()
     process.type_text("word\u{1b}\u{7f}")
     wait(300ms)
@@ -657,7 +656,7 @@ test "Alt-Backspace cancels, as Esc does" with scenarios {
 }
 
 test "a cancel after finish leaves once the mount has parked" with scenarios {
-  with_site(() => {
+  with_site(garden, () => {
     process = start_slewing()
     process.type_text("{up} 1m\nfinish\ncancel\n")
     expect process.wait_for_exit(1m) == 0
@@ -666,7 +665,7 @@ test "a cancel after finish leaves once the mount has parked" with scenarios {
 }
 
 test "a piped line only ends at a line feed" with scenarios {
-  with_site(() => {
+  with_site(site_file(), () => {
     (between, shown) = each(("", ""), ("\r", " "))
     name = "A 05:00 +30:00 2m{shown}add B"
     expect run_night(
@@ -677,7 +676,7 @@ test "a piped line only ends at a line feed" with scenarios {
 }
 
 test "Esc anywhere in a line cancels, and list gives each time as it was typed" with scenarios {
-  with_site(() => {
+  with_site(site_file(), () => {
     input =
       "never mind\u{1b}\nadd Crab  Nebula 05:34:32 +22:00:52 1h30m\nadd B 04:00 +40:00 1.5s\nlist\n"
     result = run_night("--speed 1", input)
@@ -694,7 +693,7 @@ test "Esc anywhere in a line cancels, and list gives each time as it was typed" 
 }
 
 test "each mistake is named, with the number of its line" with scenarios {
-  with_site(() => {
+  with_site(site_file(), () => {
     lines = [
       "# tonight",
       "",
@@ -722,14 +721,14 @@ test "each mistake is named, with the number of its line" with scenarios {
 }
 
 test "no command is read at a site whose mask hides the pole" with scenarios {
-  with_site(() => {
-    result = run_night("--speed 1", "{up} 1m\n", mask: "60,10,10,10")
+  with_site(site_file(mask: "60, 10, 10, 10"), () => {
+    result = run_night("--speed 1", "{up} 1m\n")
     expect result.exit_code == 2 and result.stdout == "" and result.stderr.contains("pole")
   })
 }
 
 test "drop removes every queued target of that name, and each is in the report" with scenarios {
-  with_site(() => {
+  with_site(site_file(), () => {
     targets = "add A 05:00 +30:00 1m\nadd B 04:00 +40:00 1m\nadd A 06:00 +30:00 1m\n"
     result =
       run_night("--until 2027-01-07T21:00:00Z --speed 60", "break 1m\n{targets}drop A\ndrop A\n")
@@ -749,22 +748,24 @@ test "drop removes every queued target of that name, and each is in the report" 
 }
 
 test "without --until, a target that sets is a failure, though the next is done" with scenarios {
-  with_site(() => {
+  with_site(site_file(), () => {
     expect run_night("--speed 150", "add Setting 22:18:10 +00:00 10m\n{up} 1m\n")
       == CommandResult { exit_code: 1, stdout: "queued Setting\nqueued Up\n" }
   })
 }
 
-test "a target is flipped in the southern hemisphere, and under the pole" with scenarios {
-  with_site(() => {
-    place = `"latitude": -33.9, "longitude": 151.2`
-    write_file("site.json", "\{{place}, \"wrap_limit_arcsec\": 720000, \"horizon\": [10]}")
+test "a target is flipped in the southern hemisphere" with scenarios {
+  with_site(site_file(latitude: "-33.9", longitude: 151.2), () => {
     night = "--start 2027-01-07T12:00:00Z --until 2027-01-07T12:07:45Z"
     expect run_command(
       "site.json {night} --speed 100 --quiet",
       input: "add South 05:16 -60:00 20m\n",
     ) == CommandResult { exit_code: 1, stdout: "queued South\nSouth: unfinished, 6 min\n" }
+  })
+}
 
+test "a target is flipped under the pole" with scenarios {
+  with_site(site_file(), () => {
     name = "Under the pole"
     expect run_night("--until 2027-01-07T20:07:45Z --speed 100", "add {name} 15:13 +70:00 20m\n")
       == CommandResult { exit_code: 1, stdout: "queued {name}\n{name}: unfinished, 6 min\n" }
@@ -772,12 +773,9 @@ test "a target is flipped in the southern hemisphere, and under the pole" with s
 }
 
 test "a target with no path to it doesn't hold up the next, and is unfinished" with scenarios {
-  with_site(() => {
-    mask = List.filled_by(36, sector => if 30 <= sector <= 32 { "80" } else { "10" }).join(", ")
-    limits = "\"wrap_limit_arcsec\": 216000, \"horizon\": [{mask}]"
-    write_file("site.json", "\{\"latitude\": 50, \"longitude\": 0, {limits}}")
+  with_site(site_file(latitude: "50", wrap_limit: 216_000, mask: tree(80)), () => {
     input = "add Behind the tree 21:43 +20:00 1m\nadd Clear 09:00 +70:00 1m\n"
-    result = run_command("{evening} --until 2027-01-07T20:05:00Z --speed 60 --quiet", input: input)
+    result = run_night("--until 2027-01-07T20:05:00Z --speed 60", input)
     expect result.exit_code == 1
       and result.stdout.lines() == [
         "queued Behind the tree",
