@@ -6,8 +6,24 @@ import server/scenarios { CommandResult, HostProcess, run_command, start_command
 const garden: [u8] = embed "../examples/garden.json"
 const tonight: [u8] = embed "../examples/tonight.txt"
 const all_night: [u8] = embed "../examples/all-night.txt"
+
 const evening = "site.json --start 2027-01-07T20:00:00Z"
+const until_ten = "--until 2027-01-07T22:00:00Z"
+const until_eleven = "--until 2027-01-07T23:00:00Z"
+
 const andromeda = "add M31 00:42:44 +41:16:09 30m"
+const behind_the_mast = "add Behind the mast 06:48 +00:00 6m"
+const up = "add Up 05:00 +30:00"  // Each test gives its own TIME.
+
+const paused = "the queue is paused until you resume"
+
+// A mask with a mast in the south-east.
+const mast = List.filled_by(360, azimuth => if azimuth == 120 { "30" } else { "10" }).join(", ")
+
+// A mask with a tree of this height in the north-west.
+fn tree(height: Int) -> Text {
+  List.filled_by(36, sector => if 30 <= sector <= 32 { "{height}" } else { "10" }).join(", ")
+}
 
 // The text of a site's file. `latitude`, `mask` and `more` are JSON, so a test can get them wrong.
 fn site_file(
@@ -23,13 +39,43 @@ fn site_file(
   "\{{place}, \"wrap_limit_arcsec\": {wrap_limit}{at_park}, \"horizon\": [{mask}]{more}}"
 }
 
-// A mask with a tree of this height in the north-west.
-fn tree(height: Int) -> Text {
-  List.filled_by(36, sector => if 30 <= sector <= 32 { "{height}" } else { "10" }).join(", ")
-}
-
 fn with_site(site: [u8], scene: fn()) {
   scenarios.run(main, autostart: false, files: [("site.json", site)], scene)
+}
+
+// Runs a night from 20:00 on 2027-01-07, without the timed log.
+fn run_night(options: Str, input: Str) -> CommandResult {
+  run_command("{evening} --quiet {options}", input: input)
+}
+
+// Suspends the program once its log has `cue`, while the mount's clock runs on at 600 times.
+fn run_suspended(options: Str, line: Str, cue: Str, pause: Duration) -> HostProcess {
+  process = start_command("{evening} --speed 600 {options}".trim())
+  process.type_text("{line}\n")
+  process.close_input()
+  while not process.stdout().contains(cue) { wait(1ms) }
+  process.signal(:stop)
+  wait(pause)
+  process.signal(:cont)
+  expect process.wait_for_exit(1m) is not none
+  process
+}
+
+fn start_slewing() -> HostProcess {
+  process = start_command(evening)
+  process.type_text("{andromeda}\n")
+  wait(5s)
+  expect process.stdout().contains("slew 1 to M31")
+  process
+}
+
+fn start_slewing_at_terminal() -> HostProcess {
+  process = start_command(evening, has_terminal: true)
+  wait(1s)
+  process.type_text("{andromeda}\r")
+  wait(5s)
+  expect screen(process).contains("slewing to M31: alt")
+  process
 }
 
 // The last lines of the output, without the time that an event begins with.
@@ -39,12 +85,18 @@ fn last_lines(output: Str, count: Size) -> List<Text> {
     .map(line => copy if line.get(2) == ':' { line[9..] } else { line })
 }
 
-fn start_slewing() -> HostProcess {
-  process = start_command(evening)
-  process.type_text("{andromeda}\n")
-  wait(5s)
-  expect process.stdout().contains("slew 1 to M31")
-  process
+fn screen(process: HostProcess) -> Text {
+  var pane = tui.Pane.new(80, 24, 0)
+  _ = pane.push(process.terminal_output().bytes)
+  pane.frame(0).text()
+}
+
+// The wrap that each slew in the log goes to, in degrees.
+fn wraps_reached(output: Str) -> List<Int> {
+  output.lines().filter_map(line => {
+    wrap = (try line.cut_text("\" to ").1).cut('"').0
+    (try wrap.to_int()) / 3600
+  })
 }
 
 test "the example night, with a flip and a refusal" with scenarios {
@@ -141,21 +193,6 @@ test "a site that can't be used is refused" with scenarios {
   })
 }
 
-fn screen(process: HostProcess) -> Text {
-  var pane = tui.Pane.new(80, 24, 0)
-  _ = pane.push(process.terminal_output().bytes)
-  pane.frame(0).text()
-}
-
-fn start_slewing_at_terminal() -> HostProcess {
-  process = start_command(evening, has_terminal: true)
-  wait(1s)
-  process.type_text("{andromeda}\r")
-  wait(5s)
-  expect screen(process).contains("slewing to M31: alt")
-  process
-}
-
 test "Esc cancels without Enter, and keeps what was being typed" with scenarios {
   with_site(garden, () => {
     process = start_slewing_at_terminal()
@@ -214,7 +251,7 @@ test "resume, finish and quit" with scenarios {
     process.type_text("help\ncancel\n{andromeda}\n")
     wait(1m)
     expect process.stdout().starts_with("add NAME RA DEC TIME")
-    expect last_lines(process.stdout(), 1) == ["queued M31; the queue is paused until you resume"]
+    expect last_lines(process.stdout(), 1) == ["queued M31; {paused}"]
 
     process.type_text("resume\nfinish\n")
     expect process.wait_for_exit(1m) is none
@@ -276,11 +313,6 @@ test "at the night's end the program leaves, though it's paused and input is ope
   })
 }
 
-// Runs a night from 20:00 on 2027-01-07, without the timed log.
-fn run_night(options: Str, input: Str) -> CommandResult {
-  run_command("{evening} --quiet {options}", input: input)
-}
-
 test "the report has a target that never rises, and one that sets" with scenarios {
   with_site(site_file(), () => {
     input = "add Canopus 06:23:57 -52:41:44 10m\nadd Setting 22:18:10 +00:00 10m\n"
@@ -297,9 +329,9 @@ test "the report has a target that was dropped, and one left in a paused queue" 
     result = run_night("--until 2027-01-08T20:00:00Z --speed 1", input)
     expect result.exit_code == 1
       and result.stdout.lines() == [
-        "the queue is paused until you resume",
-        "queued A; the queue is paused until you resume",
-        "queued B; the queue is paused until you resume",
+        paused,
+        "queued A; {paused}",
+        "queued B; {paused}",
         "dropped A",
         "1. B for 1m30s",
         "A: dropped, 0 min",
@@ -308,12 +340,10 @@ test "the report has a target that was dropped, and one left in a paused queue" 
   })
 }
 
-const until_ten = "{evening} --until 2027-01-07T22:00:00Z"
-
 test "done, canceled and dropped are no failure, but a line that's refused is" with scenarios {
   with_site(garden, () => {
     (line, code) = each(("", 0), ("hello", 1))
-    process = start_command("{until_ten} --quiet")
+    process = start_command("{evening} {until_ten} --quiet")
     process.type_text("add A 3:00 50:00 90s\nadd A 3:00 50:00 1h\nadd B 3:00 50:00 1h\n{line}\n")
     wait(6m)
     process.type_text("drop B\ncancel\n")
@@ -327,7 +357,7 @@ test "done, canceled and dropped are no failure, but a line that's refused is" w
 test "the report is shown after a signal, also at a terminal" with scenarios {
   with_site(garden, () => {
     has_terminal = each(true, false)
-    process = start_command(until_ten, has_terminal: has_terminal)
+    process = start_command("{evening} {until_ten}", has_terminal: has_terminal)
     wait(1s)
     process.type_text("{andromeda}\n")
     wait(200s)
@@ -340,7 +370,7 @@ test "the report is shown after a signal, also at a terminal" with scenarios {
 
 test "a target that hasn't risen is waited for, if the night is long enough" with scenarios {
   with_site(site_file(), () => {
-    rising = "add Rising 08:07 +00:00 2m\nadd Up 05:00 +30:00"
+    rising = "add Rising 08:07 +00:00 2m\n{up}"
     queued = "queued Rising\nqueued Up\n"
     expect run_night("--until 2027-01-07T20:20:00Z --speed 200", "{rising} 90s\n")
       == CommandResult { stdout: "{queued}Rising: done, 2 min\nUp: done, 1 min\n" }
@@ -352,14 +382,11 @@ test "a target that hasn't risen is waited for, if the night is long enough" wit
   })
 }
 
-const mast = List.filled_by(360, azimuth => if azimuth == 120 { "30" } else { "10" }).join(", ")
-const behind_the_mast = "add Behind the mast 06:48 +00:00 6m\n"
-
 test "a target that's cut short and done later is no failure" with scenarios {
   (site, input, output) = each(
     (
       site_file(mask: mast),
-      behind_the_mast,
+      "{behind_the_mast}\n",
       "queued Behind the mast\nBehind the mast: done, 6 min\n",
     ),
     (
@@ -384,8 +411,8 @@ test "a target that waits for the cables until the end is unfinished" with scena
 
 test "list shows the time that a waiting target has left, and drop removes it" with scenarios {
   with_site(site_file(mask: mast), () => {
-    process = start_command("{until_ten} --quiet")
-    process.type_text("{behind_the_mast}add Rising 08:20 +00:00 1.2s\nfinish\n")
+    process = start_command("{evening} {until_ten} --quiet")
+    process.type_text("{behind_the_mast}\nadd Rising 08:20 +00:00 1.2s\nfinish\n")
     wait(7m)
     process.type_text("list\ndrop Behind the mast\ndrop Rising\n")
     expect process.wait_for_exit(1s) == 0
@@ -409,8 +436,6 @@ test "the example of a whole night observes all four targets" with scenarios {
         == ["M42: done, 60 min", "M81: done, 60 min", "M51: done, 60 min", "M13: done, 60 min"]
   })
 }
-
-const up = "add Up 05:00 +30:00"
 
 test "a break holds the queue for its time, and the mount then goes on" with scenarios {
   with_site(site_file(), () => {
@@ -487,7 +512,8 @@ test "a break is refused for a bad TIME, or else for want of --until" with scena
 test "help lists break, and its answer is rounded as list's is" with scenarios {
   with_site(garden, () => {
     (length, shown) = each(("1.2s", "2s"), ("1us", "1s"), ("30000y", "262800000h0m0s"))
-    lines = run_command("{until_ten} --quiet", input: "help\nbreak {length}\n").stdout.lines()
+    lines =
+      run_command("{evening} {until_ten} --quiet", input: "help\nbreak {length}\n").stdout.lines()
     expect lines.any(line => line.starts_with("break TIME  "))
     expect lines.last() == "taking a break for {shown}"
   })
@@ -497,7 +523,7 @@ test "the target is in the queue for the very next line, also at a terminal" wit
   with_site(garden, () => {
     has_terminal = each(true, false)
     (pause, left) = each((5s, "30m0s"), (200s, "27m"))
-    process = start_command(until_ten, has_terminal: has_terminal)
+    process = start_command("{evening} {until_ten}", has_terminal: has_terminal)
     wait(1s)
     process.type_text("{andromeda}\n")
     wait(pause)
@@ -535,21 +561,6 @@ test "the report only counts tracking" with scenarios {
   })
 }
 
-const until_eleven = "--until 2027-01-07T23:00:00Z"
-
-// Suspends the program once its log has `cue`, while the mount's clock runs on at 600 times.
-fn run_suspended(options: Str, line: Str, cue: Str, pause: Duration) -> HostProcess {
-  process = start_command("{evening} --speed 600 {options}".trim())
-  process.type_text("{line}\n")
-  process.close_input()
-  while not process.stdout().contains(cue) { wait(1ms) }
-  process.signal(:stop)
-  wait(pause)
-  process.signal(:cont)
-  expect process.wait_for_exit(1m) is not none
-  process
-}
-
 test "time that the mount stands at the meridian in a suspended run isn't counted" with scenarios {
   with_site(site_file(), () => {
     process = run_suspended(each(until_eleven, ""), "add A 03:19 +30:00 60m", "tracking A", 5.5s)
@@ -578,14 +589,6 @@ test "without --until, a target that set in a suspended run has reached the mask
   })
 }
 
-// The wrap that each slew in the log goes to, in degrees.
-fn wraps_reached(output: Str) -> List<Int> {
-  output.lines().filter_map(line => {
-    wrap = (try line.cut_text("\" to ").1).cut('"').0
-    (try wrap.to_int()) / 3600
-  })
-}
-
 test "the mount turns the shorter way, though the longer takes no more time" with scenarios {
   with_site(site_file(latitude: "30", wrap_limit: 1_296_000), () => {
     result =
@@ -603,8 +606,6 @@ test "going back and forth doesn't wind up long cables" with scenarios {
     expect result.exit_code == 0 and wraps.size == 24 and wraps.all(wrap => wrap.abs() <= 90)
   })
 }
-
-const paused = "the queue is paused until you resume"
 
 test "the answer to a break says if the queue is paused" with scenarios {
   with_site(site_file(), () => {
@@ -639,7 +640,7 @@ test "the log says if the queue is paused when a break is over" with scenarios {
     ("cancel\nresume\nbreak 2m\n", "the break is over"),
   )
   with_site(garden, () => {
-    process = start_command(until_ten)
+    process = start_command("{evening} {until_ten}")
     process.type_text(input)
     wait(3m)
     expect last_lines(process.stdout(), 1) == [last_line]
