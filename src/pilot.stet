@@ -12,6 +12,7 @@ import ./protocol { Mount, Telemetry }
 import ./routes { is_safe }
 import ./site { Site }
 import ./slew { Slew, is_parked }
+import ./visibility
 import ./watch { Watch, time_tracked }
 
 // How many times in a row the mount may set off for a target, or park to get a better start.
@@ -173,7 +174,7 @@ fn Pilot.would_parking_help(self, target: Target, refusal: Refusal) -> Bool {
 // Leaves a refused target to wait in its place, unless the mask hides it until the night's end.
 fn Pilot.put_off(self, job: Job, refusal: Refusal, end: Moment) {
   known: Moment? = if job.stage is :waiting(in_view) { in_view } else { none }
-  match planner.next_in_view(@site, job.target.coordinates, @link.latest.time, end, known) {
+  match visibility.next_in_view(@site, job.target.coordinates, @link.latest.time, end, known) {
     some(in_view) => {
       if known is none { Logbook.record(:waiting(job.target.name, refusal)) }
       Desk.keep_waiting(job.number, in_view)
