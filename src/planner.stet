@@ -53,17 +53,11 @@ fn windings(site: Site, from: Wrap, angle: Int) -> List<Wrap> {
     (result[j] - from).abs() <= (result[i] - from).abs()
   }
 
-  // If any of them leaves room to track, one of these does.
+  // If the cables can reach the angle at all, there's a way to turn. If any of those ways leaves
+  // room to track, one of these does.
   claim every wrap: Wrap {
     if site.allows_wrap(from) and site.allows_wrap(wrap) and (wrap - angle) % turn == 0 {
       any near in result { near <= wrap or near <= from - turn }
-    }
-  }
-
-  // If the cables can reach the angle at all, there's a way to turn.
-  claim every wrap: Wrap {
-    if site.allows_wrap(from) and site.allows_wrap(wrap) and (wrap - angle) % turn == 0 {
-      result.size > 0
     }
   }
 
@@ -274,28 +268,37 @@ pub fn plan(site: Site, from: Axes, target: Coordinates, now: Moment, wanted: Du
 
   claim terminates
 
-  var allowed = lead_time, before_crossing: Refusal? = none
+  // `delay` is how long the mount is given to get to its target. Each round that doesn't return
+  // finds a reason to give it longer.
+  var delay = lead_time, before_crossing: Refusal? = none
   loop {
-    // Each round allows at least `lead_time` more than the last.
-    invariant lead_time <= allowed <= longest_slew + lead_time
-    decreases (longest_slew + lead_time - allowed).micros()
+    // Each round gives it at least `lead_time` more than the last.
+    invariant lead_time <= delay <= longest_slew + lead_time
+    decreases (longest_slew + lead_time - delay).micros()
     invariant if before_crossing is some(refusal) and site.allows_wrap(from.wrap) {
       any time: Moment {
         now <= time <= now + 5m + 15s and is_justified(site, from, target, time, refusal)
       }
     }
 
-    starts = past_imminent_flip(site, target, now + allowed + lead_time)
+    starts = past_imminent_flip(site, target, now + delay + lead_time)
     found = plan_meeting(site, from, target, starts, wanted) catch refusal {
       // What's out of reach from one side of the pier may soon be in reach from the other.
-      allowed += lead_time + time_to_cross(site, target, starts)
-      if refusal == :below_mask or allowed > longest_slew { fail before_crossing else refusal }
+      until_crossed = delay + lead_time + time_to_cross(site, target, starts)
+      if refusal == :below_mask or until_crossed > longest_slew {
+        fail before_crossing else refusal
+      }
+
       before_crossing = refusal
+      delay = until_crossed
       continue
     }
 
-    allowed = min(slew_time(found.course.approach.length()), longest_slew) + lead_time
-    if now + allowed <= starts { return found }
+    until_arrival = min(slew_time(found.course.approach.length()), longest_slew) + lead_time
+    if now + until_arrival <= starts { return found }
+
+    // The route takes longer than the mount was given, so the target would have moved on.
+    delay = until_arrival
   }
 }
 
