@@ -56,8 +56,8 @@ test "a slew that a break has stopped ends parked, however short the break" {
     take_break(5s)
     _ = tasks.sleep(7s)
     expect story_so_far() == ["slew to far, west", "far stopped for a break", "the break is over"]
-    expect Logbook.latest().activity == "parking"
-    wait_for("slewing to far")
+    expect Logbook.latest().activity == :parking
+    wait_for(:slewing("far"))
     expect story_so_far() == ["ends parked", "slew to far, west"]
   })
 
@@ -69,13 +69,13 @@ test "a mount that's still parking when its break ends turns back within 15 seco
   queue("far", -30.0, 50.0, 5m)
   resumes = each(true, false)
   fly(until: 1h, () => {
-    wait_for("tracking far")
+    wait_for(:tracking("far"))
     take_break(if resumes { 1h } else { 10s })
     _ = tasks.sleep(10s)
-    expect Logbook.latest().activity == "parking"
+    expect Logbook.latest().activity == :parking
     if resumes { Desk.resume() }
     _ = tasks.sleep(15s)
-    expect Logbook.latest().activity.ends_with(" far")
+    expect Logbook.latest().activity is :slewing("far") | :tracking("far")
   })
 
   lines = story()
@@ -142,7 +142,7 @@ test "a break doesn't bring back a target that has been stopped, while its slew 
   fly(until: until, () => {
     _ = tasks.sleep(1m)
     _ = perform(steps)
-    wait_for("parking")
+    wait_for(:parking)
     take_break(1s)
     expect Desk.queue_size() == 0
   })

@@ -5,7 +5,7 @@ import ./console
 import ./desk { Desk, Orders }
 import ./horizon
 import ./job { Target }
-import ./logbook { Logbook, Pages }
+import ./logbook { Activity, Logbook, Pages }
 import ./pilot
 import ./protocol { Mount, Telemetry }
 import ./samples { Place, start_time }
@@ -39,7 +39,7 @@ pub fn queue_the_long_way_round() {
 
 pub fn take_break(length: Duration) { console.obey(Mount.site, :take_break(length)) }
 
-pub fn wait_for(activity: Str) {
+pub fn wait_for(activity: Activity) {
   while Logbook.latest().activity != activity { _ = tasks.sleep(1s) }
 }
 

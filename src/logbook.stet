@@ -15,7 +15,19 @@ pub fn Entry.text(self) -> Text {
   }
 }
 
-pub data Status { activity: Text, telemetry: Telemetry }
+// What the mount is doing, by the log.
+pub type Activity = slewing(target: Text) | tracking(target: Text) | parking | parked
+
+fn Activity.text(self) -> Text {
+  match self {
+    :slewing(target) => "slewing to {target}"
+    :tracking(target) => "tracking {target}"
+    :parking => "parking"
+    :parked => "parked"
+  }
+}
+
+pub data Status { activity: Activity, telemetry: Telemetry }
 
 pub fn Status.text(self, site: Site) -> Text {
   Telemetry { time, position, .. } = @telemetry
@@ -25,7 +37,7 @@ pub fn Status.text(self, site: Site) -> Text {
   // Rounded first, so that a hair west of north doesn't show as 360.
   azimuth = (direction.azimuth * 10.0).round().floor_mod(3600.0) / 10.0
   place = "alt {direction.altitude.to_fixed(1)}, az {azimuth.to_fixed(1)}"
-  "{clock_text(time)} {@activity}: {place}{pier}, wrap {position.wrap}\""
+  "{clock_text(time)} {@activity.text()}: {place}{pier}, wrap {position.wrap}\""
 }
 
 pub type Pages {
@@ -57,16 +69,16 @@ pub const written = tasks.Notify.new()
 
 // `telemetry` is the mount's, as it stands parked at the start. A quiet logbook shows no events.
 pub fn Pages.new(telemetry: Telemetry, is_quiet: Bool = false) -> Pages {
-  Pages { status: Status { activity: "parked", telemetry }, is_quiet }
+  Pages { status: Status { activity: :parked, telemetry }, is_quiet }
 }
 
 // The event is dated by the latest telemetry.
 fn Pages.record(edit self, take event: Event) {
   match event {
-    :slew_began(departure) => @status.activity = "slewing to {departure.target}"
-    :slew_ended(_, target, :tracking) => @status.activity = "tracking {target}"
-    :parking => @status.activity = "parking"
-    :parked | :slew_ended(_, _, :parked) => @status.activity = "parked"
+    :slew_began(departure) => @status.activity = :slewing(departure.target)
+    :slew_ended(_, target, :tracking) => @status.activity = :tracking(target)
+    :parking => @status.activity = :parking
+    :parked | :slew_ended(_, _, :parked) => @status.activity = :parked
     else => {}
   }
 

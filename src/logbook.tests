@@ -19,12 +19,19 @@ test "events are shown once, in order, and set the status" {
   expect pages.latest().text(site) == "08:00:00 parked: alt 50.0, az 0.0, wrap 0\""
 
   pages.record(:slew_ended(1, "M1", :tracking))
-  expect pages.latest().activity == "tracking M1" and pages.is_clean()
+  expect pages.latest().activity == :tracking("M1") and pages.is_clean()
 
   pages.record(:track_ended("M1", :horizon))
   expect pages.take_unshown().map(entry => entry.text())
     == ["08:00:00 slew 1 ended: tracking M1", "08:00:00 M1 has reached the horizon mask"]
   expect not pages.has_news() and not pages.is_clean()
+}
+
+test Activity.text {
+  :slewing("M1")  => "slewing to M1"
+  :tracking("M1") => "tracking M1"
+  :parking        => "parking"
+  :parked         => "parked"
 }
 
 test "nothing is written after the report, or counts against it" {

@@ -28,7 +28,7 @@ test "at the night's end the mount parks, whether it's slewing, tracking or flip
   queue("never", 10.0, 60.0, 1m)
   fly(until: length, () => {
     _ = tasks.sleep(length + 1500ms)
-    expect Logbook.latest().activity == "parking"
+    expect Logbook.latest().activity == :parking
   })
 
   lines = story()
@@ -161,9 +161,9 @@ test "a mount that's parking to wait turns back for a target that comes into rea
   queue_the_long_way_round()
   queue("rising", -74.6, 0.0, 1m)
   fly(until: 1h, () => {
-    wait_for("parking")
+    wait_for(:parking)
     _ = tasks.sleep(40s)
-    expect Logbook.latest().activity.ends_with(" rising")
+    expect Logbook.latest().activity is :slewing("rising") | :tracking("rising")
   })
 
   expect story().filter(line => line == "parked" or line.contains("rising"))
@@ -175,7 +175,7 @@ test "a mount doesn't turn back after a cancel or a stall, or in a night with no
     each<(List<Step>, Duration?)>(([:cancel, :resume], 1h), ([:stall], 1h), ([], none))
   queue_the_long_way_round()
   fly(until: until, () => {
-    wait_for("parking")
+    wait_for(:parking)
     _ = perform(steps)
     _ = tasks.sleep(2s)
     queue("next", -60.0, 50.0, 1s)
@@ -217,9 +217,9 @@ test "the desk knows how long a target has had while it's still being tracked or
   (pause, had) = each((30s, 30s), (110s, 93s))
   queue("a", -0.5, 30.0, 1h)
   fly(until: 10m, () => {
-    wait_for("tracking a")
+    wait_for(:tracking("a"))
     _ = tasks.sleep(pause)
-    expect Logbook.latest().activity == if pause == 30s { "tracking a" } else { "slewing to a" }
+    expect Logbook.latest().activity == if pause == 30s { :tracking("a") } else { :slewing("a") }
     expect had - 1s <= Desk.all_jobs()[0].had <= had + 1s
   })
 }
@@ -250,7 +250,7 @@ test "a cancel or a quit still stops a target while the mount is being taken off
   (step, outcome) = each((Step.cancel, "canceled"), (:quit, "unfinished"))
   queue("a", -20.0, 30.0, each(1m, 1h))
   fly(until: 100s, () => {
-    wait_for("tracking a")
+    wait_for(:tracking("a"))
     Mount.is_deaf_to_stops = true
     _ = tasks.sleep(2m)
     _ = perform([step])

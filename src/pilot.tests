@@ -3,7 +3,7 @@
 import random
 import sim
 import ./desk { Orders }
-import ./flight { fly, queue, story, time_by_log }
+import ./flight { fly, queue, story, time_by_log, wait_for }
 import ./horizon
 import ./logbook { Pages }
 import ./protocol { Mount }
@@ -148,7 +148,7 @@ test "after many targets behind a tree, the mount doesn't visit them all on its 
 
   queue("last", 80.0, 20.0, 1h)
   fly(() => {
-    while Logbook.latest().activity != "tracking last" { _ = tasks.sleep(1s) }
+    wait_for(:tracking("last"))
     Desk.cancel()
     _ = tasks.sleep(2m)
     expect is_parked(Mount.site, Mount.latest())
@@ -268,7 +268,7 @@ test "a mount that has strayed to where no route is clear is held, and its slew 
     Mount.knock(65 * 3600)
     _ = tasks.sleep(20s)
     expect Mount.latest().position.swing == 70 * 3600
-    expect Logbook.latest().activity == "parking"
+    expect Logbook.latest().activity == :parking
     Mount.knock(-65 * 3600)
   })
 
