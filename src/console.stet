@@ -4,7 +4,7 @@ import tasks
 import time
 import ./commands { Command, Mistake }
 import ./desk { Desk }
-import ./events { pause_note }
+import ./events { pause_note, paused_text }
 import ./logbook { Logbook }
 import ./site { Site }
 
@@ -30,7 +30,7 @@ pub fn obey(site: Site, take command: Command) {
     :status => Logbook.answer(Logbook.latest().text(site))
     :cancel => {
       Desk.cancel()
-      Logbook.answer("the queue is paused until you resume")
+      Logbook.answer(paused_text)
     }
     :take_break(length) => take_break(length)
     :resume => {
@@ -58,6 +58,8 @@ fn take_break(length: Duration) {
   if job.outcome() == :done { Logbook.record(:observed(job.target.name)) }
 }
 
+// Only in a night with an end can a target go back to the queue, with some odd fraction of a second
+// left. That's rounded up, so that it never shows as nothing. Otherwise a time is as it was typed.
 fn length_text(length: Duration) -> Text {
   time.format_duration(if Desk.night_end() is none { length } else { length.round_up(1s) })
 }

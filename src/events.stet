@@ -55,9 +55,11 @@ pub fn Event.text(self) -> Text {
   }
 }
 
+pub const paused_text = "the queue is paused until you resume"
+
 // The end of a line that would otherwise read as if the night will go on.
-pub fn pause_note(is_paused: Bool) -> Str {
-  if is_paused { "; the queue is paused until you resume" } else { "" }
+pub fn pause_note(is_paused: Bool) -> Text {
+  if is_paused { "; {paused_text}" } else { "" }
 }
 
 // Whether the observer got less than they asked for, other than by their own cancel.
