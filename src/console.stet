@@ -75,16 +75,22 @@ fn list_queue() {
 // Ends the logbook, once the pilot has finished.
 pub fn sign_off() {
   claim Logbook.report.calls.size == if Desk.night_end returned some(_) { 1 } else { 0 }
-  claim before Logbook.report(jobs) { last Desk.all_jobs returned added and jobs == added }
+  claim before Logbook.report(shown) { last Desk.all_jobs returned added and shown == added }
 
+  // The night is judged after the report, by the same targets.
+  claim Logbook.close.calls.size == 1 and Desk.all_jobs.calls.size == 1
+  claim before Logbook.report(_) { Logbook.close never called }
+  claim before Logbook.close(judged) { last Desk.all_jobs returned added and judged == added }
+
+  jobs = Desk.all_jobs()
   left = Desk.queue_size()
   if Desk.night_end() is not none {
-    Logbook.report(Desk.all_jobs())
+    Logbook.report(jobs)
   } else if left > 0 {
     Logbook.answer("{left.with_noun("target", "targets")} left in the queue")
   }
 
-  Logbook.close()
+  Logbook.close(jobs)
 }
 
 // Reads commands and prints the logbook, until that's closed.

@@ -62,8 +62,8 @@ pub fn pause_note(is_paused: Bool) -> Text {
   if is_paused { "; {paused_text}" } else { "" }
 }
 
-// Whether the observer got less than they asked for, other than by their own cancel.
-pub fn Event.is_setback(self) -> Bool {
+// Whether this is shown in bold, as bad news of a target that isn't the observer's own doing.
+pub fn Event.stands_out(self) -> Bool {
   self is :refused(..) | :gave_up(_) | :track_ended(_, :horizon) | :aborting(_, :fault(_))
 }
 

@@ -118,6 +118,12 @@ fn in_short(entries: [logbook.Entry]) -> List<Text> {
   })
 }
 
+// Ends the logbook as main does, and says whether the program would exit with 0.
+pub fn ends_clean() -> Bool {
+  console.sign_off()
+  Logbook.is_clean()
+}
+
 pub fn report() -> List<Text> { Desk.all_jobs().map(job => job.report_line()) }
 
 // How long the log says that this target has been tracked, and in how many stretches.

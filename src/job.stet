@@ -9,13 +9,14 @@ pub data Target { name: Text, coordinates: Coordinates, duration: Duration }
 pub type Stage = ready | waiting(in_view: Moment) | taken | out(Outcome)
 
 // The report's words.
-pub table Outcome | is_setback: Bool {
-  done            | false
-  hidden          | true
-  canceled        | false
-  dropped         | false
-  failed          | true
-  unfinished      | true
+pub type Outcome = done | hidden | canceled | dropped | failed | unfinished
+
+// Whether this calls for exit code 1. In a night with no end, and so no report, a target is only
+// left unfinished because the observer chose to leave.
+pub table is_setback(outcome: Outcome, has_report: Bool) -> Bool {
+  :done or :canceled or :dropped | _ => false
+  :hidden or :failed             | _ => true
+  :unfinished                    | _ => has_report
 }
 
 pub type NotDone = Outcome where it != :done

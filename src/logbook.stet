@@ -2,7 +2,7 @@
 // stuck never holds up the watch on the mount.
 import tasks
 import ./events { Event, clock_text }
-import ./job { Job }
+import ./job { Job, is_setback }
 import ./protocol { Telemetry }
 import ./site { Site }
 
@@ -82,7 +82,6 @@ fn Pages.record(edit self, take event: Event) {
     else => {}
   }
 
-  if event.is_setback() { @had_setback = true }
   if not @is_quiet { @write(:event(@status.telemetry.time, event)) }
 }
 
@@ -93,15 +92,12 @@ fn Pages.complain(edit self, text: Str) {
   @write(:complaint(text))
 }
 
-// The report has the last word on what was a setback, since a target that was cut short may have
-// been done later. Nothing is written after it, so no target is said to be queued but left out.
+// Nothing is written after the report, so no target is said to be queued but left out of it.
 fn Pages.report(edit self, jobs: [Job]) {
   claim @unshown == old @unshown + jobs.map(job => Entry.answer(job.report_line()))
-  claim @is_clean()
-    == (not old @had_complaint and jobs.all(job => job.outcome() is :done | :canceled | :dropped))
+  claim @has_reported and @had_complaint == old @had_complaint
 
   @unshown.append(jobs.map(job => Entry.answer(job.report_line())))
-  @had_setback = jobs.any(job => job.outcome().is_setback)
   @has_reported = true
   written.wake_all()
 }
@@ -112,8 +108,17 @@ fn Pages.write(edit self, take entry: Entry) {
   written.wake_all()
 }
 
-// The pilot has nothing more to report.
-fn Pages.close(edit self) {
+// The pilot has nothing more to report. The night is judged by what has become of its targets, and
+// not by its events, since a target that was cut short may have been done later.
+fn Pages.close(edit self, jobs: [Job]) {
+  claim @is_clean()
+    == (not old @had_complaint
+      and jobs.all(
+        job => job.outcome() is :done | :canceled | :dropped
+          or (job.outcome() == :unfinished and not @has_reported)
+      ))
+
+  @had_setback = jobs.any(job => is_setback(job.outcome(), @has_reported))
   @is_closed = true
   written.wake_all()
 }

@@ -1,4 +1,5 @@
 import ./events { Departure }
+import ./job { Outcome, Target }
 import ./planner
 import ./samples { Place, start_time, target_at }
 
@@ -19,12 +20,42 @@ test "events are shown once, in order, and set the status" {
   expect pages.latest().text(site) == "08:00:00 parked: alt 50.0, az 0.0, wrap 0\""
 
   pages.record(:slew_ended(1, "M1", :tracking))
-  expect pages.latest().activity == :tracking("M1") and pages.is_clean()
+  expect pages.latest().activity == :tracking("M1")
 
   pages.record(:track_ended("M1", :horizon))
   expect pages.take_unshown().map(entry => entry.text())
     == ["08:00:00 slew 1 ended: tracking M1", "08:00:00 M1 has reached the horizon mask"]
-  expect not pages.has_news() and not pages.is_clean()
+  expect not pages.has_news()
+}
+
+test "a night is judged by its targets, and one that's unfinished only counts in a report" {
+  (outcome, has_report) = (each(Outcome.all), each(true, false))
+  site = Place.open_field.site()
+  coordinates = target_at(site, start_time, 0.0, 0.0)
+  var job = Job.new(0, Target { name: "M1", coordinates, duration: 1m })
+  if outcome == :done {
+    job.credit(1m)
+    job.finish_or_requeue()
+  } else {
+    job.give_up(outcome)
+  }
+
+  var pages = Pages.new(Telemetry { time: start_time, position: site.park(), motion: :still })
+  pages.record(:track_ended("M1", :horizon))
+  if has_report { pages.report([job]) }
+  pages.close([job])
+  is_failure = outcome is :hidden | :failed or (outcome == :unfinished and has_report)
+  expect pages.is_clean() != is_failure
+}
+
+test Event.stands_out {
+  :refused("M1", :below_mask)            => true
+  :gave_up("M1")                         => true
+  :track_ended("M1", :horizon)           => true
+  :aborting("M1", :fault(:stalled))      => true
+  :track_ended("M1", :meridian)          => false
+  :aborting("M1", :interrupted(:cancel)) => false
+  :slew_ended(1, "M1", :tracking)        => false
 }
 
 test Activity.text {
@@ -38,7 +69,8 @@ test "nothing is written after the report, or counts against it" {
   site = Place.open_field.site()
   var pages = Pages.new(Telemetry { time: start_time, position: site.park(), motion: :still })
   pages.report([])
+  pages.close([])
   pages.answer("queued M1")
   pages.complain("M2 isn't in the queue")
-  expect not pages.has_news() and pages.is_clean()
+  expect pages.is_finished() and pages.is_clean()
 }

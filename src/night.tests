@@ -3,8 +3,8 @@ import random
 import tasks
 import ./desk { Desk, Orders }
 import ./flight {
-  Stretch, below_mask, expect_only_parking, field_with_mast, fly, queue, queue_the_long_way_round,
-  report, story, take_break, time_by_log, wait_for,
+  Stretch, below_mask, ends_clean, expect_only_parking, field_with_mast, fly, queue,
+  queue_the_long_way_round, report, story, take_break, time_by_log, wait_for,
 }
 import ./job
 import ./logbook { Logbook, Pages }
@@ -313,7 +313,7 @@ test "however late the reports come, a target is only done if the mount has trac
     if lines.has("{job.target.name} is done") {
       expect Mount.time_at(job.target.coordinates.declination) >= job.target.duration
     } else if until is none {
-      expect not Logbook.is_clean()
+      expect not ends_clean()
     } else {
       expect job.outcome() != :done
     }

@@ -287,11 +287,17 @@ fn Pilot.leave(self, job: Job, parting: Parting) {
     :time_up => if Desk.hand_back(job.number) { Logbook.record(:observed(name)) }
     :reached_mask => {
       Logbook.record(:track_ended(name, :horizon))
-      if @night_end is some(end) { @put_off(job, :below_mask, end) }
+      match @night_end {
+        some(end) => @put_off(job, :below_mask, end)
+        none => Desk.give_up(job.number, :hidden)
+      }
     }
     :refused(refusal) => match @night_end {
       some(end) => @put_off(job, refusal, end)
-      none => Logbook.record(:refused(name, refusal))
+      none => {
+        Logbook.record(:refused(name, refusal))
+        Desk.give_up(job.number, :failed)
+      }
     }
     :out_of_tries => {
       Logbook.record(:gave_up(name))

@@ -3,7 +3,7 @@
 import random
 import sim
 import ./desk { Orders }
-import ./flight { fly, queue, story, time_by_log, wait_for }
+import ./flight { ends_clean, fly, queue, story, time_by_log, wait_for }
 import ./horizon
 import ./logbook { Pages }
 import ./protocol { Mount }
@@ -68,7 +68,7 @@ test "whatever the line loses or delays, a flip keeps the rules and the target i
   set_time_limit(120s)
   queue("a", -0.25, 60.0, 2m)
   simulate(() => fly(poll_interval: 10s, () => {}))
-  expect story().has("a is done") and Logbook.is_clean()
+  expect story().has("a is done") and ends_clean()
 }
 
 // Refusals
@@ -228,7 +228,7 @@ test "a mount that stalls or strays is parked, and the queue is held" {
   })
 
   expect story()[1..] == ["a aborted: the mount {fault}; the queue is paused", "ends parked"]
-  expect Desk.queue_size() == 1 and not Logbook.is_clean()
+  expect Desk.queue_size() == 1 and not ends_clean()
 }
 
 test "a stall while tracking parks the mount, even if it stalls again on the way" {
@@ -303,7 +303,7 @@ test "a target that's missed three times in a row is dropped, and the queue goes
     "hidden refused: it's below the horizon mask, or about to be",
   ]
 
-  expect Event.gave_up("a").is_setback()
+  expect Desk.all_jobs()[0].outcome() == :failed and not ends_clean()
 }
 
 // Generated nights

@@ -102,7 +102,7 @@ fn submit(site: Site, line: Str) {
 
 fn styled(entry: Entry) -> List<Run> {
   style = match entry {
-    :event(_, event) => Style { bold: event.is_setback() }
+    :event(_, event) => Style { bold: event.stands_out() }
     :answer(_) => Style { dim: true }
     :complaint(_) => Style { bold: true }
   }

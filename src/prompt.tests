@@ -41,7 +41,7 @@ fn expect_prompt_stop(keys: Str, pressed: Duration, log_interval: Duration, dela
           })
 
           expect Desk.interruption() is some(:cancel | :quit)
-          Logbook.close()
+          Logbook.close([])
         },
       )
     })
