@@ -125,6 +125,19 @@ test "the example of a whole night observes all four targets" with scenarios {
   with_site(garden, () => {
     night = "--start 2027-01-07T18:00:00Z --until 2027-01-08T07:00:00Z"
     result = run_command("site.json {night} --speed 3600", input: all_night)
+    log = result.stdout.lines().filter(line => line.get(2) == ':').map(line => copy line[9..])
+    waits = "is waiting: it's below the horizon mask, or about to be"
+    expect log.first_items(8).map(line => copy line.cut_text(", wrap").0) == [
+      "M42 {waits}",
+      "slew 1 to M81: pier west",
+      "slew 1 ended: tracking M81",
+      "M81 is done",
+      "M51 {waits}",
+      "M13 {waits}",
+      "parking",
+      "parked",
+    ]
+
     expect result.exit_code == 0
       and last_lines(result.stdout, 4)
         == ["M42: done, 60 min", "M81: done, 60 min", "M51: done, 60 min", "M13: done, 60 min"]
