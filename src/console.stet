@@ -77,20 +77,29 @@ pub fn sign_off() {
   claim Logbook.report.calls.size == if Desk.night_end returned some(_) { 1 } else { 0 }
   claim before Logbook.report(shown) { last Desk.all_jobs returned added and shown == added }
 
-  // The night is judged after the report, by the same targets.
-  claim Logbook.close.calls.size == 1 and Desk.all_jobs.calls.size == 1
+  // A night that has a report is judged after it, by the same targets.
+  claim Logbook.close.calls.size == 1 and Desk.all_jobs.calls.size <= 1
   claim before Logbook.report(_) { Logbook.close never called }
-  claim before Logbook.close(judged) { last Desk.all_jobs returned added and judged == added }
-
-  jobs = Desk.all_jobs()
-  left = Desk.queue_size()
-  if Desk.night_end() is not none {
-    Logbook.report(jobs)
-  } else if left > 0 {
-    Logbook.answer("{left.with_noun("target", "targets")} left in the queue")
+  claim before Logbook.close(outcomes) {
+    if Logbook.report called {
+      last Desk.all_jobs returned added and outcomes == added.map(job => job.outcome())
+    } else {
+      last Desk.outcomes returned known and outcomes == known
+    }
   }
 
-  Logbook.close(jobs)
+  if Desk.night_end() is not none {
+    jobs = Desk.all_jobs()
+    Logbook.report(jobs)
+    Logbook.close(jobs.map(job => job.outcome()))
+  } else {
+    left = Desk.queue_size()
+    if left > 0 {
+      Logbook.answer("{left.with_noun("target", "targets")} left in the queue")
+    }
+
+    Logbook.close(Desk.outcomes())
+  }
 }
 
 // Reads commands and prints the logbook, until that's closed.

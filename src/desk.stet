@@ -1,6 +1,6 @@
 // What the observer has asked for. The console writes it, and the pilot acts on it.
 import tasks
-import ./job { Job, NotDone, Target }
+import ./job { Job, NotDone, Outcome, Target }
 
 type Closing = not_yet | when_idle | at_once
 
@@ -64,6 +64,7 @@ pub shared port Desk = Orders {
   quit,
   queued_jobs,
   all_jobs,
+  outcomes,
   queue_size,
   is_paused,
   night_end,
@@ -214,6 +215,8 @@ fn Orders.quit(edit self) {
 fn Orders.queued_jobs(self) -> List<Job> { @jobs[@head..].filter(job => job.is_queued()) }
 
 fn Orders.all_jobs(self) -> List<Job> { @jobs }
+
+fn Orders.outcomes(self) -> List<Outcome> { @jobs.map(job => job.outcome()) }
 
 fn Orders.queue_size(self) -> Size { @jobs[@head..].count(job => job.is_queued()) }
 

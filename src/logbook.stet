@@ -2,7 +2,7 @@
 // stuck never holds up the watch on the mount.
 import tasks
 import ./events { Event, clock_text }
-import ./job { Job, is_setback }
+import ./job { Job, Outcome, is_setback }
 import ./protocol { Telemetry }
 import ./site { Site }
 
@@ -110,15 +110,13 @@ fn Pages.write(edit self, take entry: Entry) {
 
 // The pilot has nothing more to report. The night is judged by what has become of its targets, and
 // not by its events, since a target that was cut short may have been done later.
-fn Pages.close(edit self, jobs: [Job]) {
+fn Pages.close(edit self, outcomes: [Outcome]) {
   claim @is_clean()
-    == (not old @had_complaint
-      and jobs.all(
-        job => job.outcome() is :done | :canceled | :dropped
-          or (job.outcome() == :unfinished and not @has_reported)
-      ))
+    == (not old @had_complaint and every outcome in outcomes {
+      outcome is :done | :canceled | :dropped or (outcome == :unfinished and not @has_reported)
+    })
 
-  @had_setback = jobs.any(job => is_setback(job.outcome(), @has_reported))
+  @had_setback = outcomes.any(outcome => is_setback(outcome, @has_reported))
   @is_closed = true
   written.wake_all()
 }

@@ -1,5 +1,4 @@
 import ./events { Departure }
-import ./job { Outcome, Target }
 import ./planner
 import ./samples { Place, start_time, target_at }
 
@@ -31,19 +30,10 @@ test "events are shown once, in order, and set the status" {
 test "a night is judged by its targets, and one that's unfinished only counts in a report" {
   (outcome, has_report) = (each(Outcome.all), each(true, false))
   site = Place.open_field.site()
-  coordinates = target_at(site, start_time, 0.0, 0.0)
-  var job = Job.new(0, Target { name: "M1", coordinates, duration: 1m })
-  if outcome == :done {
-    job.credit(1m)
-    job.finish_or_requeue()
-  } else {
-    job.give_up(outcome)
-  }
-
   var pages = Pages.new(Telemetry { time: start_time, position: site.park(), motion: :still })
   pages.record(:track_ended("M1", :horizon))
-  if has_report { pages.report([job]) }
-  pages.close([job])
+  if has_report { pages.report([]) }
+  pages.close([:done, outcome])
   is_failure = outcome is :hidden | :failed or (outcome == :unfinished and has_report)
   expect pages.is_clean() != is_failure
 }
