@@ -56,10 +56,11 @@ pub fn Event.text(self) -> Text {
 }
 
 pub const paused_text = "the queue is paused until you resume"
+const paused_ending = "; {paused_text}"
 
 // The end of a line that would otherwise read as if the night will go on.
-pub fn pause_note(is_paused: Bool) -> Text {
-  if is_paused { "; {paused_text}" } else { "" }
+pub fn pause_note(is_paused: Bool) -> Str {
+  if is_paused { paused_ending } else { "" }
 }
 
 // Whether this is shown in bold, as bad news of a target that isn't the observer's own doing.
